@@ -1,0 +1,118 @@
+// The terms of an auction, which are fixed before it opens.
+import json { Json }
+
+pub type Count = Int where it >= 0
+pub type Positive = Int where it >= 1
+pub type Percent = Int where 1 <= it <= 100
+pub type Name = Text where not it.is_blank(), "can't be blank"
+
+// A whole number of currency units. It's never 0, since no percentage would raise that.
+pub type Price = Positive
+
+pub data Region is Json {
+  name: Name,
+  supply: Positive,  // How many identical blocks are for sale.
+  points: Positive,  // The eligibility points that each block takes up.
+  opening_price: Price,
+  cap: Count? = none,  // The most blocks that any one bidder may hold here.
+}
+
+pub data Bidder is Json {
+  name: Name,
+  eligibility: Count,  // Its points in the first round.
+  cap: Count? = none,  // The most blocks that it may hold in all regions together.
+}
+
+pub data Rules is Json {
+  regions: List<Region>,
+  bidders: List<Bidder>,
+  increment_percent: Positive,  // How far a price can rise in one round.
+  activity_percent: Percent,  // How much of its eligibility a bidder has to use to keep all of it.
+  seed: Int = 0,  // Decides the draws that break ties.
+}
+
+pub type RulesError =
+  | repeated_region(Text)
+  | repeated_bidder(Text)
+  | too_many_points
+  | prices_too_high
+
+pub RulesError is Shown {
+  fn text(self) -> Text {
+    match self {
+      :repeated_region(name) => "two regions are named {name}"
+      :repeated_bidder(name) => "two bidders are named {name}"
+      :too_many_points => "the points add up to more than {Int.max_value()}"
+      :prices_too_high => "the opening prices of all blocks add up to more than {Int.max_value()}"
+    }
+  }
+}
+
+// Refuses names that would be ambiguous, and totals that wouldn't fit in an Int. No demand can
+// exceed the bidders' points, and no request can use more than the regions' points.
+pub fn Rules.validate(self) {
+  if first_repeat(@regions.map(region => region.name)) is some(name) {
+    fail RulesError.repeated_region(name)
+  }
+
+  if first_repeat(@bidders.map(bidder => bidder.name)) is some(name) {
+    fail RulesError.repeated_bidder(name)
+  }
+
+  if @bidders.sum(bidder => i128(bidder.eligibility)) > Int.max_value()
+      or not total_fits(@regions, @regions.map(region => region.points)) {
+    fail RulesError.too_many_points
+  }
+
+  if not total_fits(@regions, @regions.map(region => region.opening_price)) {
+    fail RulesError.prices_too_high
+  }
+}
+
+fn first_repeat(names: [Name]) -> Text? {
+  var seen = Set<Text>()
+  for name in names {
+    if seen.has(name) { return name }
+    seen.add(name)
+  }
+
+  none
+}
+
+// Whether the total for all blocks fits in an Int, given an amount per block for each region.
+pub fn total_fits(regions: [Region], per_block: [Positive]) -> Bool {
+  var total: i128 = 0
+  for at, region in regions {
+    total += i128(region.supply) * per_block[at]
+    if total > Int.max_value() { return false }
+  }
+
+  true
+}
+
+// The highest price of a round that starts at `start`, or none if it doesn't fit in an Int.
+pub fn clock_price(start: Price, increment_percent: Positive) -> Price? {
+  claim if result is some(clock) { clock > start }
+
+  // It's the increment, rounded up to a whole unit.
+  claim if result is some(clock) {
+    (clock - start - 1) * 100 < start * increment_percent <= (clock - start) * 100
+  }
+
+  clock = start + (i128(start) * increment_percent + 99) / 100
+  if clock > Int.max_value() { none } else { Int(clock) }
+}
+
+// The eligibility that's left to a bidder whose accepted demand uses `activity` points.
+pub fn next_eligibility(eligibility: Count, activity: Count, activity_percent: Percent) -> Count {
+  spec is_active = activity * 100 >= eligibility * activity_percent
+
+  claim if is_active { result == eligibility } else { result < eligibility }
+  claim if not is_active { result == activity * 100 / activity_percent }
+
+  // A bidder never loses the right to what it already holds.
+  claim if activity <= eligibility { activity <= result }
+
+  // Rounding up would let a small bidder hold back for free.
+  Int(min(i128(eligibility), i128(activity) * 100 / activity_percent))
+}

@@ -1,0 +1,38 @@
+const north = Region { name: "north", supply: 2, points: 3, opening_price: 100 }
+const ann = Bidder { name: "ann", eligibility: 6 }
+
+fn rules_for(take regions: List<Region>, take bidders: List<Bidder>) -> Rules {
+  Rules { regions, bidders, increment_percent: 10, activity_percent: 80 }
+}
+
+test "names have to differ" {
+  rules_for([north], [ann]).validate()
+  expect rules_for([north, north], [ann]).validate() fails RulesError.repeated_region("north")
+  expect rules_for([north], [ann, ann]).validate() fails RulesError.repeated_bidder("ann")
+}
+
+test "totals have to fit in an Int" {
+  half = Int.max_value() / 2
+  rules_for([Region { ..north, points: half, opening_price: half }], [ann]).validate()
+  expect rules_for([Region { ..north, points: half + 1 }], [ann])
+    .validate() fails RulesError.too_many_points
+  expect rules_for([north], [ann, Bidder { name: "bo", eligibility: Int.max_value() }])
+    .validate() fails RulesError.too_many_points
+  expect rules_for([Region { ..north, opening_price: half + 1 }], [ann])
+    .validate() fails RulesError.prices_too_high
+}
+
+test "the clock price is rounded up" {
+  expect clock_price(100, 10) == 110
+  expect clock_price(101, 10) == 112
+  expect clock_price(1, 1) == 2
+  expect clock_price(Int.max_value(), 1) is none
+}
+
+test "eligibility shrinks below the required activity, and is rounded down" {
+  expect next_eligibility(10, 10, 80) == 10
+  expect next_eligibility(10, 8, 80) == 10
+  expect next_eligibility(10, 7, 80) == 8
+  expect next_eligibility(4, 3, 80) == 3
+  expect next_eligibility(10, 0, 80) == 0
+}
