@@ -1,0 +1,232 @@
+// Who holds which blocks. Every change of demand or eligibility goes through this module, which
+// knows nothing of prices. Regions and bidders are numbered by their position in the rules.
+import ./rules { Bidder, Count, Percent, Region, next_eligibility }
+
+pub data Account {
+  held: List<Count>,  // Its accepted demand in each region.
+  blocks: Count,      // The total of `held`.
+  activity: Count,    // The points that those blocks take up.
+  eligibility: Count,
+  cap: Count?,
+}
+
+pub type Book {
+  pub readonly regions: List<Region>,
+  pub readonly accounts: List<Account>,
+  pub readonly demand: List<Count>,  // For each region.
+}
+  claim @demand.size == @regions.size
+  claim every account in @accounts { account.held.size == @regions.size }
+
+  // The running totals are right.
+  claim every at, total in @demand { total == held_in(@accounts, at) }
+  claim every account in @accounts {
+    account.blocks == account.held.sum() and account.activity == points_of(account.held, @regions)
+  }
+
+  claim every account in @accounts { is_within_limits(account, @regions) }
+
+pub spec fn held_in(accounts: [Account], region: Int) -> Int {
+  accounts.sum(account => account.held.get(region) else 0)
+}
+
+pub spec fn points_of(held: [Count], regions: [Region]) -> Int {
+  range_list(0, regions.size).sum(at => points_at(held, regions, at))
+}
+
+spec fn points_at(held: [Count], regions: [Region], at: Int) -> Int {
+  if 0 <= at < held.size and at < regions.size { held[at] * regions[at].points } else { 0 }
+}
+
+pub spec fn is_under(amount: Int, cap: Count?) -> Bool {
+  if cap is some(most) { amount <= most } else { true }
+}
+
+pub spec fn is_within_limits(account: Account, regions: [Region]) -> Bool {
+  account.activity <= account.eligibility
+    and is_under(account.blocks, account.cap)
+    and every at, region in regions {
+      held = account.held.get(at) else 0
+      held <= region.supply and is_under(held, region.cap)
+    }
+}
+
+// Where a bidder's blocks go. An addition has no `from`, a reduction has no `to`, and a switch has
+// both.
+pub data Move { bidder: Size, from: Size?, to: Size? } where from != to
+
+// What a move changes its bidder's demand in a region by.
+pub spec fn change_in(region: Int, move: Move, blocks: Int) -> Int {
+  if move.to is some(to) and to == region {
+    blocks
+  } else if move.from is some(from) and from == region {
+    -blocks
+  } else {
+    0
+  }
+}
+
+// What can stop a move.
+pub type Limit = supply | region_cap | bidder_cap | eligibility
+
+pub fn Book.new(take regions: List<Region>, bidders: [Bidder]) -> Book {
+  claim result.regions == regions and result.accounts.size == bidders.size
+  claim every total in result.demand { total == 0 }
+  claim every at, bidder in bidders {
+    result.accounts[at].eligibility == bidder.eligibility and result.accounts[at].cap == bidder.cap
+  }
+
+  nothing: List<Count> = List.filled(regions.size, 0)
+  accounts = bidders.map(bidder => Account {
+    held: nothing,
+    blocks: 0,
+    activity: 0,
+    eligibility: bidder.eligibility,
+    cap: bidder.cap,
+  })
+
+  Book { regions, accounts, demand: nothing }
+}
+
+// The most blocks that one bidder may hold in a region.
+pub fn holding_limit(region: Region) -> Count { min(region.supply, region.cap else region.supply) }
+
+// How far demand exceeds supply in a region.
+pub fn Book.excess(self, region: Size) -> Count {
+  max(@demand[region] - @regions[region].supply, 0)
+}
+
+pub fn Book.has_excess(self) -> Bool {
+  claim result == any at, region in @regions { @demand[at] > region.supply }
+
+  for at in 0..@regions.size {
+    if @excess(at) > 0 { return true }
+  }
+
+  false
+}
+
+// The points that each block of a move takes up, less those that it frees.
+fn Book.extra_points(self, move: Move) -> Int {
+  taken = if move.to is some(to) { @regions[to].points } else { 0 }
+  freed = if move.from is some(from) { @regions[from].points } else { 0 }
+  taken - freed
+}
+
+// How many blocks one limit lets a move take, or none if the limit doesn't apply to that move.
+fn Book.allowance(self, move: Move, limit: Limit) -> Count? {
+  account = @accounts[move.bidder]
+  match limit {
+    :supply => @excess(try move.from)
+    :region_cap => {
+      to = try move.to
+      holding_limit(@regions[to]) - account.held[to]
+    }
+    :bidder_cap => if move.from is none { (try account.cap) - account.blocks } else { none }
+    :eligibility => {
+      extra = @extra_points(move)
+      if extra > 0 { (account.eligibility - account.activity) / extra } else { none }
+    }
+  }
+}
+
+// The limit that keeps a move from taking even one block, if there is one.
+pub fn Book.obstacle(self, move: Move) -> Limit? {
+  Limit.all.first_where(limit => @allowance(move, limit) == 0)
+}
+
+// How many of the wanted blocks can move now.
+pub fn Book.room(self, move: Move, wanted: Count) -> Count {
+  claim result <= wanted
+  claim result == 0 or @allows(move, result)
+  claim result == wanted or not @allows(move, result + 1)
+
+  by_region = min(@allowance(move, :supply) else wanted, @allowance(move, :region_cap) else wanted)
+  by_bidder =
+    min(@allowance(move, :bidder_cap) else wanted, @allowance(move, :eligibility) else wanted)
+  min(wanted, min(by_region, by_bidder))
+}
+
+// Whether every rule would still hold if this many blocks moved.
+pub spec fn Book.allows(self, move: Move, blocks: Int) -> Bool {
+  account = @accounts.get(move.bidder) else return false
+  var activity: Int = account.activity, total: Int = account.blocks
+  if move.from is some(from) {
+    region = @regions.get(from) else return false
+    if (@demand.get(from) else 0) - blocks < region.supply { return false }
+    activity -= blocks * region.points
+    total -= blocks
+  }
+
+  if move.to is some(to) {
+    region = @regions.get(to) else return false
+    held = (account.held.get(to) else 0) + blocks
+    if held > region.supply or not is_under(held, region.cap) { return false }
+    activity += blocks * region.points
+    total += blocks
+  }
+
+  activity <= account.eligibility and is_under(total, account.cap)
+}
+
+// Moves blocks. The bidder has to hold those that leave a region.
+pub fn Book.apply(edit self, move: Move, blocks: Count) {
+  proved require @allows(move, blocks)
+  claim @has_terms_of(old self)
+  claim every at, total in @demand { total == (old @demand)[at] + change_in(at, move, blocks) }
+  claim every bidder, account in @accounts {
+    every at, held in account.held {
+      change = if bidder == move.bidder { change_in(at, move, blocks) } else { 0 }
+      held == (old @accounts)[bidder].held[at] + change
+    }
+  }
+
+  edit account = @accounts[move.bidder]
+  if move.from is some(from) {
+    account.add(@regions, from, -blocks)
+    @demand[from] -= blocks
+  }
+
+  if move.to is some(to) {
+    account.add(@regions, to, blocks)
+    @demand[to] += blocks
+  }
+}
+
+fn Account.add(edit self, regions: [Region], region: Size, blocks: Int) {
+  claim points_of(@held, regions) == points_of(old @held, regions) + blocks * regions[region].points
+
+  spec before = @held
+  @held[region] += blocks
+  @blocks += blocks
+  @activity += blocks * regions[region].points
+  proof sum_differs_at(
+    range_list(0, regions.size),
+    region,
+    at => points_at(@held, regions, at),
+    at => points_at(before, regions, at),
+  )
+}
+
+// Whether two books differ only in what's held.
+pub spec fn Book.has_terms_of(self, other: Book) -> Bool {
+  @regions == other.regions
+    and @accounts.size == other.accounts.size
+    and every at, account in @accounts {
+      account.eligibility == other.accounts[at].eligibility
+        and account.cap == other.accounts[at].cap
+    }
+}
+
+// Shrinks the eligibility of each bidder that uses too little of it.
+pub fn Book.apply_activity_rule(edit self, activity_percent: Percent) {
+  claim @regions == old @regions and @demand == old @demand and @accounts.size == old @accounts.size
+  claim every at, before in old @accounts {
+    eligibility = next_eligibility(before.eligibility, before.activity, activity_percent)
+    @accounts[at] == Account { ..before, eligibility }
+  }
+
+  for edit account in @accounts {
+    account.eligibility = next_eligibility(account.eligibility, account.activity, activity_percent)
+  }
+}
