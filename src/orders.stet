@@ -1,0 +1,223 @@
+// Processes one round's bids: puts them in price order, accepts what the book has room for, and
+// sets the prices that follow.
+import ./book { Book, Limit, Move, change_in }
+import ./rules { Count, Positive, Price }
+
+// The prices that a region can end a round at.
+pub data PriceRange { start: Price, clock: Price } where start <= clock
+
+// A bid that has been checked, and what has become of it.
+pub data Order {
+  move: Move,
+  blocks: Positive,
+  price: Price?,             // The price in the region that it leaves. An addition has none.
+  is_implied: Bool = false,  // It stands for the silence of its bidder.
+  accepted: Count = 0,
+  obstacle: Limit? = none,  // What kept the rest from being accepted.
+} where accepted <= blocks and (price is none) == (move.from is none)
+
+pub spec fn Order.is_priced_in(self, ranges: [PriceRange]) -> Bool {
+  from = @move.from else return true
+  from < ranges.size and ranges[from].start <= (@price else 0) <= ranges[from].clock
+}
+
+// How far along its region's range an order's price lies, as the fraction rise / span.
+data Progress { rise: Int, span: Positive }
+
+fn Order.progress(self, ranges: [PriceRange]) -> Progress {
+  if @move.from is some(from) and @price is some(price) {
+    range = ranges[from]
+
+    // The first round's ranges are a single price.
+    return Progress { rise: price - range.start, span: max(range.clock - range.start, 1) }
+  }
+
+  Progress { rise: 0, span: 1 }
+}
+
+fn Progress.is_below(self, other: Progress) -> Bool {
+  i128(@rise) * other.span < i128(other.rise) * @span
+}
+
+fn Order.is_before(self, other: Order, ranges: [PriceRange]) -> Bool {
+  @progress(ranges).is_below(other.progress(ranges))
+}
+
+// Sorts as if all the clocks ran together from their start prices. Ties keep their order.
+pub fn sort_by_price(edit orders: List<Order>, ranges: [PriceRange]) {
+  proved require every order in orders { order.is_priced_in(ranges) }
+  claim is_permutation(orders, old orders) and is_in_price_order(orders)
+
+  proof is_valid_order(orders, ranges)
+  orders.sort_with((a, b) => a.is_before(b, ranges))
+  prove every later in 0..orders.size {
+    every earlier in 0..later { is_no_dearer(orders[earlier], orders[later]) }
+  } by {
+    prove not orders[later].is_before(orders[earlier], ranges)
+    follows_price(orders[earlier], orders[later], ranges)
+  }
+}
+
+proof fn is_valid_order(orders: [Order], ranges: [PriceRange]) {
+  require every order in orders { order.is_priced_in(ranges) }
+  claim is_strict_weak_order(orders, (a, b) => a.is_before(b, ranges))
+
+  prove every a in orders {
+    every b in orders {
+      every c in orders {
+        not a.is_before(c, ranges) or a.is_before(b, ranges) or b.is_before(c, ranges)
+      }
+    }
+  } by {
+    fractions_are_ordered(a.progress(ranges), b.progress(ranges), c.progress(ranges))
+  }
+}
+
+proof fn fractions_are_ordered(a: Progress, b: Progress, c: Progress) {
+  claim if a.is_below(c) { a.is_below(b) or b.is_below(c) }
+}
+
+proof fn follows_price(a: Order, b: Order, ranges: [PriceRange]) {
+  require a.is_priced_in(ranges), b.is_priced_in(ranges), not b.is_before(a, ranges)
+  claim is_no_dearer(a, b)
+}
+
+spec fn is_no_dearer(a: Order, b: Order) -> Bool {
+  if a.move.from == b.move.from { (a.price else 0) <= (b.price else 0) }
+}
+
+// Of two orders that leave the same region, the cheaper one comes first.
+pub spec fn is_in_price_order(orders: [Order]) -> Bool {
+  every later in 0..orders.size {
+    every earlier in 0..later { is_no_dearer(orders[earlier], orders[later]) }
+  }
+}
+
+// What the accepted parts of these orders change a bidder's demand in a region by.
+pub spec fn net_change(orders: [Order], bidder: Int, region: Int) -> Int {
+  orders.sum(order => if order.move.bidder == bidder {
+    change_in(region, order.move, order.accepted)
+  } else {
+    0
+  })
+}
+
+// A reduction is an order that adds nothing, so only the supply can stop it.
+pub spec fn Order.is_refused_reduction(self) -> Bool { @move.to is none and @accepted < @blocks }
+
+// Accepts orders until none can move. Each step takes the first order that can, as far as it can,
+// so an order that had to wait goes ahead of later ones as soon as there's room for it.
+pub fn process(edit book: Book, edit orders: List<Order>) {
+  proved require every order in orders { order.accepted == 0 }
+  claim book.has_terms_of(old book)
+  claim orders.size == old orders.size
+  claim every at, order in orders { order.is_same_bid((old orders)[at]) }
+  claim every at, region in book.regions {
+    book.demand[at] >= min((old book.demand)[at], region.supply)
+  }
+
+  claim every bidder, account in book.accounts {
+    every at, held in account.held {
+      held == (old book.accounts)[bidder].held[at] + net_change(orders, bidder, at)
+    }
+  }
+
+  claim every order in orders {
+    order.accepted == order.blocks or not book.allows(order.move, 1)
+  }
+
+  claim has_no_overtaking(orders)
+
+  while orders.find_where(order => order.room_in(book) > 0) is some(next) {
+    invariant book.has_terms_of(old book)
+    invariant orders.size == old orders.size
+    invariant every at, order in orders { order.is_same_bid((old orders)[at]) }
+    invariant every at, region in book.regions {
+      book.demand[at] >= min((old book.demand)[at], region.supply)
+    }
+
+    invariant every bidder, account in book.accounts {
+      every at, held in account.held {
+        held == (old book.accounts)[bidder].held[at] + net_change(orders, bidder, at)
+      }
+    }
+
+    invariant has_no_overtaking(orders)
+
+    blocks = orders[next].room_in(book)
+    book.apply(orders[next].move, blocks)
+    orders[next].accepted += blocks
+  }
+
+  for edit order in orders {
+    if order.accepted < order.blocks { order.obstacle = book.obstacle(order.move) }
+  }
+}
+
+fn Order.room_in(self, book: Book) -> Count {
+  if @accepted == @blocks { 0 } else { book.room(@move, @blocks - @accepted) }
+}
+
+pub spec fn Order.is_same_bid(self, other: Order) -> Bool {
+  @move == other.move and @blocks == other.blocks and @price == other.price
+}
+
+// No block leaves a region while an earlier reduction there is still waiting.
+pub spec fn has_no_overtaking(orders: [Order]) -> Bool {
+  every later in 0..orders.size {
+    every earlier in 0..later {
+      if orders[earlier].is_refused_reduction()
+          and orders[earlier].move.from == orders[later].move.from {
+        orders[later].accepted == 0
+      }
+    }
+  }
+}
+
+// Each region's price after processing. It's the clock price if demand still exceeds supply.
+// Otherwise the clock stopped at the last departure, or never left the start if there was none.
+pub fn posted_prices(book: Book, orders: [Order], ranges: [PriceRange]) -> List<Price> {
+  proved require ranges.size == book.regions.size
+  proved require every order in orders { order.is_priced_in(ranges) }
+  claim result.size == ranges.size
+  claim every at, range in ranges { range.start <= result[at] <= range.clock }
+  claim every at, region in book.regions {
+    if book.demand[at] > region.supply {
+      result[at] == ranges[at].clock
+    } else {
+      is_stopping_price(result[at], at, orders, ranges[at].start)
+    }
+  }
+
+  var prices: List<Price> = ranges.map(range => range.start)
+  for done, order in orders {
+    invariant prices.size == ranges.size
+    invariant every at, range in ranges {
+      range.start <= prices[at] <= range.clock
+        and is_stopping_price(prices[at], at, orders[..done], range.start)
+    }
+
+    if order.accepted > 0 and order.move.from is some(from) and order.price is some(price) {
+      prices[from] = max(prices[from], price)
+    }
+  }
+
+  for at, range in ranges {
+    if book.excess(at) > 0 { prices[at] = range.clock }
+  }
+
+  prices
+}
+
+// The highest price at which a block left the region, or `start` if none did.
+pub spec fn is_stopping_price(price: Int, region: Int, orders: [Order], start: Int) -> Bool {
+  (every order in orders {
+    if order.has_left(region) { (order.price else 0) <= price }
+  })
+    and (price == start
+      or any order in orders { order.has_left(region) and (order.price else 0) == price })
+}
+
+pub spec fn Order.has_left(self, region: Int) -> Bool {
+  @accepted > 0 and @move.from is some(from) and from == region
+}
