@@ -21,6 +21,10 @@ pub spec fn Order.is_priced_in(self, ranges: [PriceRange]) -> Bool {
   from < ranges.size and ranges[from].start <= (@price else 0) <= ranges[from].clock
 }
 
+pub spec fn Order.is_ready(self, ranges: [PriceRange]) -> Bool {
+  @accepted == 0 and @is_priced_in(ranges)
+}
+
 // How far along its region's range an order's price lies, as the fraction rise / span.
 data Progress { rise: Int, span: Positive }
 
