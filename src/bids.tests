@@ -1,3 +1,5 @@
+import ./helpers { add, reduce, switch }
+
 const regions: List<Region> = [
   Region { name: "north", supply: 3, points: 1, opening_price: 100 },
   Region { name: "south", supply: 4, points: 2, opening_price: 50, cap: 2 },
@@ -5,16 +7,6 @@ const regions: List<Region> = [
 
 const ranges = [PriceRange { start: 100, clock: 110 }, PriceRange { start: 50, clock: 55 }]
 const account = Account { held: [2, 0], blocks: 2, activity: 2, eligibility: 4, cap: 3 }
-
-fn add(region: Str, blocks: Positive) -> Bid { :add(Addition { region, blocks }) }
-
-fn reduce(region: Str, blocks: Positive, price: Price) -> Bid {
-  :reduce(Reduction { region, blocks, price })
-}
-
-fn switch(from: Str, to: Str, blocks: Positive, price: Price) -> Bid {
-  :switch(Switch { from, to, blocks, price })
-}
 
 fn checked(bids: [Bid]) -> List<Order> {
   positions = Map<Text, Size>.of_pairs([("north", 0), ("south", 1)])

@@ -225,3 +225,11 @@ pub spec fn is_stopping_price(price: Int, region: Int, orders: [Order], start: I
 pub spec fn Order.has_left(self, region: Int) -> Bool {
   @accepted > 0 and @move.from is some(from) and from == region
 }
+
+// Whether the price is at most a refused reduction's, and at least that of a block that left.
+pub spec fn Order.is_fairly_priced(self, prices: [Price]) -> Bool {
+  from = @move.from else return true
+  posted = prices.get(from) else return false
+  asked = @price else return false
+  (if @is_refused_reduction() { posted <= asked }) and (if @accepted > 0 { posted >= asked })
+}

@@ -1,0 +1,209 @@
+// A clock auction, from its opening prices to its close. This is the library's front door.
+//
+// Lists of regions and of bidders are always in the order that the rules give them.
+import random
+import ./bids { Bid, BidError, Offer, exit_orders, to_orders }
+import ./book { Account, Book }
+import ./orders { Order, PriceRange, net_change, posted_prices, process, sort_by_price }
+import ./rules { Count, Positive, Price, Rules, clock_price, next_eligibility, total_fits }
+
+// Each bidder's bids for one round, under its name. An empty list keeps a bidder's demand as it is.
+// A bidder that's left out asks to drop all of it at the start prices.
+pub type RoundBids = Map<Text, List<Bid>>
+
+pub type Auction {
+  pub readonly rules: Rules,
+  pub readonly book: Book,  // The accepted demand, and the eligibility for the next round.
+  pub readonly ranges: List<PriceRange>,  // For the next round. Each starts at the current price.
+  pub readonly rounds_played: Count = 0,
+  pub readonly is_closed: Bool = false,
+}
+  claim @book.regions == @rules.regions and @ranges.size == @rules.regions.size
+  claim @book.accounts.size == @rules.bidders.size
+  claim every at, bidder in @rules.bidders {
+    @book.accounts[at].cap == bidder.cap and @book.accounts[at].eligibility <= bidder.eligibility
+  }
+
+  // An auction only closes once there's a block for everyone who wants one.
+  claim if @is_closed {
+    every at, region in @rules.regions { @book.demand[at] <= region.supply }
+  }
+
+// How things stand after a round.
+pub data RoundReport {
+  number: Positive,
+  draw: List<Size>,     // The bidders, in the order that broke this round's ties.
+  orders: List<Order>,  // In price order, each with how much of it was accepted.
+  demand: List<Count>,
+  prices: List<Price>,
+  accounts: List<Account>,
+}
+
+pub type RoundError =
+  | closed
+  | unknown_bidder(Text)
+  | bad_bids(bidder: Text, problem: BidError)
+  | prices_too_high
+
+pub RoundError is Shown {
+  fn text(self) -> Text {
+    match self {
+      :closed => "the auction has already closed"
+      :unknown_bidder(name) => "there's no bidder named {name}"
+      :bad_bids(bidder, problem) => "{bidder}: {problem}"
+      :prices_too_high =>
+        "the next prices of all blocks would add up to more than {Int.max_value()}"
+    }
+  }
+}
+
+// Opens an auction. The first round is at the opening prices.
+pub fn Auction.new(take rules: Rules) -> Auction {
+  claim if succeeds { result.rules == rules and not result.is_closed }
+
+  rules.validate()
+  Auction {
+    rules,
+    book: Book.new(rules.regions, rules.bidders),
+    ranges: rules.regions.map(region => fixed_at(region.opening_price)),
+  }
+}
+
+fn fixed_at(price: Price) -> PriceRange { PriceRange { start: price, clock: price } }
+
+// Plays one round. The auction closes if that leaves no region with excess demand.
+pub fn Auction.play(edit self, bids: RoundBids) -> RoundReport {
+  // A refused round changes nothing, so it can be corrected and played again.
+  claim if fails { identical(self, old self) }
+  claim @rules == old @rules
+  claim if old @is_closed { fails }
+  claim if succeeds { @is_described_by(result) }
+  claim if succeeds {
+    @is_closed == every at, region in @rules.regions { @book.demand[at] <= region.supply }
+  }
+
+  // A withdrawal never leaves a wanted block unsold.
+  claim every at, region in @rules.regions {
+    @book.demand[at] >= min((old @book).demand[at], region.supply)
+  }
+
+  // Eligibility never increases, and it follows the activity rule.
+  claim every at, account in @book.accounts {
+    account.eligibility <= (old @book).accounts[at].eligibility
+  }
+
+  claim if succeeds {
+    every at, account in @book.accounts {
+      before = (old @book).accounts[at].eligibility
+      account.eligibility == next_eligibility(before, account.activity, @rules.activity_percent)
+    }
+  }
+
+  // Holdings change by just what the report accepts, so a switch adds what it removes.
+  claim if succeeds {
+    every bidder, account in @book.accounts {
+      every at, held in account.held {
+        held == (old @book).accounts[bidder].held[at] + net_change(result.orders, bidder, at)
+      }
+    }
+  }
+
+  // A price stays in its range, and reaches the top of it while demand exceeds supply.
+  claim if succeeds {
+    every at, range in old @ranges {
+      range.start <= result.prices[at] <= range.clock
+        and if result.demand[at] > @rules.regions[at].supply { result.prices[at] == range.clock }
+    }
+  }
+
+  claim if succeeds and not @is_closed {
+    every range in @ranges { range.clock > range.start }
+  }
+
+  // Nobody is kept in above the price at which they asked to leave, or let out below it.
+  claim if succeeds {
+    every order in result.orders { order.is_fairly_priced(result.prices) }
+  }
+
+  if @is_closed { fail RoundError.closed }
+
+  number = @rounds_played + 1
+  draw = draw_lots(@rules, number)
+  var orders = @collect_orders(bids, draw), book = @book
+  sort_by_price(edit orders, @ranges)
+  process(edit book, edit orders)
+  prices = posted_prices(book, orders, @ranges)
+  prove every order in orders { order.is_fairly_priced(prices) }
+  book.apply_activity_rule(@rules.activity_percent)
+
+  is_closed = not book.has_excess()
+  ranges = if is_closed { prices.map(fixed_at) } else { next_ranges(@rules, prices) }
+  self = Auction { rules: @rules, book, ranges, rounds_played: number, is_closed }
+  RoundReport { number, draw, orders, demand: @book.demand, prices, accounts: @book.accounts }
+}
+
+spec fn Auction.is_described_by(self, report: RoundReport) -> Bool {
+  report.demand == @book.demand
+    and report.accounts == @book.accounts
+    and report.prices.size == @ranges.size
+    and every at, range in @ranges { range.start == report.prices[at] }
+}
+
+// A fresh draw for each round keeps any bidder from winning every tie.
+fn draw_lots(rules: Rules, round: Positive) -> List<Size> {
+  var draw: List<Size> = List.filled_by(rules.bidders.size, at => at)
+  var rng = random.stream(rules.seed, round)
+  rng.shuffle(edit draw)
+  draw
+}
+
+// Every bidder's orders, in the order of the draw.
+fn Auction.collect_orders(self, bids: RoundBids, draw: [Size]) -> List<Order> {
+  claim if succeeds {
+    every order in result { order.is_ready(@ranges) }
+  }
+
+  names = Set.of(@rules.bidders.map(bidder => bidder.name))
+  for name, _ in bids {
+    if not names.has(name) { fail RoundError.unknown_bidder(name) }
+  }
+
+  var positions = Map<Text, Size>()
+  for at, region in @rules.regions { positions[region.name] = at }
+  offer = Offer { regions: @rules.regions, ranges: @ranges, positions }
+
+  var orders = List<Order>()
+  for bidder in draw {
+    name = @rules.bidders[bidder].name
+    account = @book.accounts[bidder]
+    if bids.get(name) is some(own) {
+      orders.append(to_orders(own, bidder, account, offer) catch problem {
+        fail RoundError.bad_bids(name, problem)
+      })
+    } else {
+      orders.append(exit_orders(bidder, account, @ranges))
+    }
+  }
+
+  orders
+}
+
+// Every region's clock runs, even without excess demand, since a switch may bring it some.
+fn next_ranges(rules: Rules, prices: [Price]) -> List<PriceRange> {
+  claim if succeeds {
+    result.size == prices.size
+      and every at, range in result { range.start == prices[at] < range.clock }
+  }
+
+  ranges = prices.map(start => PriceRange {
+    start,
+    clock: clock_price(start, rules.increment_percent) else fail RoundError.prices_too_high,
+  })
+
+  // This is what keeps the payments within an Int.
+  if not total_fits(rules.regions, ranges.map(range => range.clock)) {
+    fail RoundError.prices_too_high
+  }
+
+  ranges
+}

@@ -1,0 +1,107 @@
+import ./helpers { add, reduce, switch }
+import ./rules { Bidder, Region }
+
+fn small_rules() -> Rules {
+  Rules {
+    regions: [
+      Region { name: "north", supply: 2, points: 2, opening_price: 100 },
+      Region { name: "south", supply: 2, points: 1, opening_price: 50 },
+    ],
+    bidders: [Bidder { name: "ann", eligibility: 6 }, Bidder { name: "bo", eligibility: 4 }],
+    increment_percent: 10,
+    activity_percent: 80,
+  }
+}
+
+fn Auction.play_both(edit self, take ann: List<Bid>, take bo: List<Bid>) -> RoundReport {
+  @play(Map.of_pairs([("ann", ann), ("bo", bo)]))
+}
+
+// Both bidders have asked for both of north's blocks.
+fn contested(take rules: Rules = small_rules()) -> Auction {
+  var auction = Auction.new(rules)
+  _ = auction.play_both([add("north", 2)], [add("north", 2)])
+  auction
+}
+
+test "the first round is at the opening prices, and costs idle points" {
+  var auction = Auction.new(small_rules())
+  report = auction.play_both([add("north", 2)], [add("north", 2)])
+  expect report.number == 1 and report.demand == [4, 0] and report.prices == [100, 50]
+  expect report.accounts.map(account => account.eligibility) == [5, 4]
+  expect auction.ranges
+    == [PriceRange { start: 100, clock: 110 }, PriceRange { start: 50, clock: 55 }]
+}
+
+test "only a region with excess demand rises" {
+  var auction = contested()
+  expect auction.play_both([], []).prices == [110, 50]
+  expect auction.play_both([], []).prices == [121, 50]
+  expect not auction.is_closed
+}
+
+test "the auction closes where demand meets supply" {
+  var auction = contested()
+  report = auction.play_both([reduce("north", 2, 107)], [switch("north", "south", 1, 102)])
+  expect report.accounts.map(account => account.held) == [[1, 0], [1, 1]]
+  expect report.prices == [107, 50] and auction.is_closed
+  expect auction.play_both([], []) fails RoundError.closed
+}
+
+test "a silent bidder leaves at the start price, as far as it can" {
+  var auction = contested()
+  report = auction.play(Map())
+  expect report.demand == [2, 0] and report.prices == [100, 50]
+  expect report.orders.map(order => order.accepted) == [2, 0]
+}
+
+test "a switch that lacks the points stays put, and the price goes on rising" {
+  var auction = Auction.new(Rules {
+    ..small_rules(),
+    regions: small_rules().regions
+      + [Region { name: "west", supply: 1, points: 1, opening_price: 10 }],
+    activity_percent: 100,
+  })
+
+  _ = auction.play_both([add("south", 2), add("west", 1)], [add("south", 2)])
+  report = auction.play_both([reduce("west", 1, 10), switch("south", "north", 1, 51)], [])
+  expect report.orders.map(order => order.obstacle) == [:supply, :eligibility]
+  expect report.prices == [100, 55, 10]
+}
+
+test "the seed decides ties, and the order in which bids arrive doesn't" {
+  var wins = 0
+  leave: List<Bid> = [reduce("north", 2, 105)]
+  for seed in 0..100 {
+    var auction = contested(Rules { ..small_rules(), seed }), other = copy auction
+    report = auction.play_both(leave, leave)
+    expect other.play(Map.of_pairs([("bo", leave), ("ann", leave)])) == report
+    expect report.accounts[report.draw[0]].blocks == 0
+    if report.draw[0] == 0 { wins += 1 }
+  }
+
+  expect 35 <= wins <= 65
+}
+
+test "a refused round can be corrected" {
+  var auction = contested()
+  expect auction.play(Map.of_pairs([("cy", List<Bid>())])) fails RoundError.unknown_bidder("cy")
+  expect auction.play_both([reduce("north", 1, 100)], [add("south", 1)]) fails RoundError.bad_bids(
+    "bo",
+    :over_eligibility(5, 4),
+  )
+  expect auction.play_both([reduce("north", 1, 100)], []).number == 2
+}
+
+test "prices that would outgrow an Int are refused" {
+  // The first makes one block's price too high, and the second only the total for two.
+  increment_percent = each(40_000_000_000, 25_000_000_000)
+  var auction = contested(Rules { ..small_rules(), increment_percent })
+  expect auction.play_both([], []) fails RoundError.prices_too_high
+  expect auction.play_both([reduce("north", 2, 200)], []).prices == [200, 50]
+}
+
+test "an auction with nobody in it closes at once" {
+  var auction = Auction.new(Rules { ..small_rules(), bidders: [] })
+  expect auction.play(Map()).demand == [0, 0] and auction.is_closed
+}

@@ -1,0 +1,13 @@
+// Short ways to write bids.
+import ./bids { Addition, Bid, Reduction, Switch }
+import ./rules { Positive, Price }
+
+pub fn add(region: Str, blocks: Positive) -> Bid { :add(Addition { region, blocks }) }
+
+pub fn reduce(region: Str, blocks: Positive, price: Price) -> Bid {
+  :reduce(Reduction { region, blocks, price })
+}
+
+pub fn switch(from: Str, to: Str, blocks: Positive, price: Price) -> Bid {
+  :switch(Switch { from, to, blocks, price })
+}
