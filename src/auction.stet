@@ -3,7 +3,7 @@
 // Lists of regions and of bidders are always in the order that the rules give them.
 import random
 import ./bids { Bid, BidError, Offer, exit_orders, to_orders }
-import ./book { Account, Book }
+import ./book { Account, Book, held_in }
 import ./orders { Order, PriceRange, net_change, posted_prices, process, sort_by_price }
 import ./rules { Count, Positive, Price, Rules, clock_price, next_eligibility, total_fits }
 
@@ -206,4 +206,68 @@ fn next_ranges(rules: Rules, prices: [Price]) -> List<PriceRange> {
   }
 
   ranges
+}
+
+pub data Winner { bidder: Size, held: List<Count>, payment: Count }
+
+pub data Outcome {
+  winners: List<Winner>,  // Each bidder that ends with a block.
+  prices: List<Price>,    // What one block costs in each region.
+  unsold: List<Count>,
+}
+
+// The winners and their payments, or none while the auction is open.
+pub fn Auction.outcome(self) -> Outcome? {
+  claim (result is not none) == @is_closed
+  claim if result is some(outcome) {
+    outcome.prices == @ranges.map(range => range.start)
+      and every winner in outcome.winners { @is_billed_rightly(winner, outcome.prices) }
+  }
+
+  // Every block is either sold once or unsold.
+  claim if result is some(outcome) {
+    every at, region in @rules.regions {
+      won_in(outcome.winners, at) + outcome.unsold[at] == region.supply
+    }
+  }
+
+  if not @is_closed { return none }
+
+  prices: List<Price> = @ranges.map(range => range.start)
+  var winners = List<Winner>()
+  for bidder, account in @book.accounts {
+    invariant every winner in winners { @is_billed_rightly(winner, prices) }
+    invariant every at in 0..prices.size {
+      won_in(winners, at) == held_in(@book.accounts[..bidder], at)
+    }
+
+    if account.blocks == 0 { continue }
+    winners.push(Winner { bidder, held: account.held, payment: cost(account.held, prices) })
+  }
+
+  unsold: List<Count> =
+    List.filled_by(prices.size, at => @rules.regions[at].supply - @book.demand[at])
+  Outcome { winners, prices, unsold }
+}
+
+fn cost(held: [Count], prices: [Price]) -> Count {
+  claim result == value_of(held, prices)
+
+  var total: Count = 0
+  for at, blocks in held { total += blocks * prices[at] }
+  total
+}
+
+spec fn won_in(winners: [Winner], region: Int) -> Int {
+  winners.sum(winner => winner.held.get(region) else 0)
+}
+
+// The winner gets the blocks that it held at the close, and pays for just those.
+spec fn Auction.is_billed_rightly(self, winner: Winner, prices: [Price]) -> Bool {
+  account = @book.accounts.get(winner.bidder) else return false
+  winner.held == account.held and winner.payment == value_of(winner.held, prices)
+}
+
+spec fn value_of(held: [Count], prices: [Price]) -> Int {
+  range_list(0, held.size).sum(at => (held.get(at) else 0) * (prices.get(at) else 0))
 }

@@ -105,3 +105,23 @@ test "an auction with nobody in it closes at once" {
   var auction = Auction.new(Rules { ..small_rules(), bidders: [] })
   expect auction.play(Map()).demand == [0, 0] and auction.is_closed
 }
+
+test "winners pay the final prices, and what nobody wanted is unsold" {
+  var auction = contested()
+  expect auction.outcome() is none
+  _ = auction.play_both([reduce("north", 2, 107)], [switch("north", "south", 1, 102)])
+  expect auction.outcome() == Outcome {
+    winners: [
+      Winner { bidder: 0, held: [1, 0], payment: 107 },
+      Winner { bidder: 1, held: [1, 1], payment: 157 },
+    ],
+    prices: [107, 50],
+    unsold: [0, 1],
+  }
+}
+
+test "a bidder that ends with nothing isn't a winner" {
+  var auction = contested()
+  _ = auction.play_both([reduce("north", 2, 104)], [])
+  expect auction.outcome()?.winners == [Winner { bidder: 1, held: [2, 0], payment: 208 }]
+}
