@@ -1,0 +1,226 @@
+// Plays random auctions in the library and in a slow, plain model that shares no logic with it.
+import random
+import ./auction { Auction, RoundBids, RoundError }
+import ./bids { Bid }
+import ./helpers { add, reduce, switch }
+import ./rules { Bidder, Region, Rules }
+
+// Regions go by name here. "" stands for none.
+data Request { bidder: Int, from: Text, to: Text, blocks: Int, price: Int, accepted: Int = 0 }
+
+type Holdings = List<Map<Text, Int>>
+
+data Model {
+  rules: Rules,
+  held: Holdings,
+  eligibility: List<Int>,
+  price: Map<Text, Int>,
+  clock: Map<Text, Int>,
+}
+
+fn Model.new(rules: Rules) -> Model {
+  opening = Map<Text, Int>.of(rules.regions, region => (region.name, region.opening_price))
+  Model {
+    rules,
+    held: rules.bidders.map(_ => Map<Text, Int>.of(rules.regions, region => (region.name, 0))),
+    eligibility: rules.bidders.map(bidder => bidder.eligibility),
+    price: opening,
+    clock: opening,
+  }
+}
+
+fn demand(held: Holdings, region: Str) -> Int { held.sum(own => own[region]) }
+
+fn moved(take held: Holdings, request: Request, blocks: Int) -> Holdings {
+  if request.from != "" { held[request.bidder][request.from] -= blocks }
+  if request.to != "" { held[request.bidder][request.to] += blocks }
+  held
+}
+
+fn Model.points(self, own: Map<Text, Int>) -> Int {
+  @rules.regions.sum(region => own[region.name] * region.points)
+}
+
+fn Model.may_hold(self, bidder: Int, own: Map<Text, Int>) -> Bool {
+  for region in @rules.regions {
+    if not 0 <= own[region.name] <= region.supply { return false }
+    if region.cap is some(cap) and own[region.name] > cap { return false }
+  }
+
+  if @rules.bidders[bidder].cap is some(cap) and own.values().sum() > cap { return false }
+  @points(own) <= @eligibility[bidder]
+}
+
+fn Model.requests(self, bidder: Int, bids: RoundBids) -> List<Request> {
+  own = bids.get(@rules.bidders[bidder].name)
+    else return @held[bidder].filter_map((from, blocks) => {
+      if blocks > 0 {
+        Request { bidder, from, to: "", blocks, price: @price[from] }
+      } else {
+        none
+      }
+    })
+
+  own.map(bid => match bid {
+    :add(it) => Request { bidder, from: "", to: it.region, blocks: it.blocks, price: 0 }
+    :reduce(it) => Request { bidder, from: it.region, to: "", blocks: it.blocks, price: it.price }
+    :switch(it) => Request { bidder, from: it.from, to: it.to, blocks: it.blocks, price: it.price }
+  })
+}
+
+fn Model.is_valid(self, bidder: Int, bids: RoundBids) -> Bool {
+  requests = @requests(bidder, bids)
+  var held = @held
+  for request in requests {
+    held = moved(held, request, request.blocks)
+    if request.from == "" { continue }
+    if not @price[request.from] <= request.price <= @clock[request.from] { return false }
+    if requests.any(other => other.to == request.from) { return false }
+  }
+
+  @may_hold(bidder, held[bidder])
+}
+
+// These prices are small enough for floats to order them exactly.
+fn Model.price_point(self, request: Request) -> F64 {
+  if request.from == "" { return 0.0 }
+  F64(request.price - @price[request.from]) / F64(@clock[request.from] - @price[request.from])
+}
+
+// Tries every amount, from the largest down.
+fn Model.accept(edit self, edit request: Request) -> Bool {
+  for blocks in reverse 1..request.blocks - request.accepted + 1 {
+    held = moved(@held, request, blocks)
+    is_short = @rules.regions.any(region => {
+      region.name == request.from and demand(held, region.name) < region.supply
+    })
+
+    if not is_short and @may_hold(request.bidder, held[request.bidder]) {
+      @held = held
+      request.accepted += blocks
+      return true
+    }
+  }
+
+  false
+}
+
+// Each request joins a queue in price order, and the queue is retried after every change.
+fn Model.play(edit self, bids: RoundBids, draw: [Size]) -> List<Request> {
+  var queue = List<Request>()
+  for request in draw
+      .flat_map(bidder => @requests(bidder, bids))
+      .sorted_by(it => @price_point(it)) {
+    queue.push(request)
+    var at = 0
+    while at < queue.size {
+      at = if @accept(edit queue[at]) { 0 } else { at + 1 }
+    }
+  }
+
+  for region in copy @rules.regions {
+    name = region.name
+    exits = queue.filter(it => it.from == name and it.accepted > 0).map(it => it.price)
+    price = if demand(@held, name) > region.supply {
+      @clock[name]
+    } else {
+      exits.max() else @price[name]
+    }
+
+    @price[name] = price
+    @clock[name] = (price * (100 + @rules.increment_percent)).ceil_div(100)
+  }
+
+  for bidder in 0..@held.size {
+    while @points(@held[bidder]) * 100 < @eligibility[bidder] * @rules.activity_percent {
+      @eligibility[bidder] -= 1
+    }
+  }
+
+  queue
+}
+
+fn random_rules(edit rng: random.Rng) -> Rules {
+  Rules {
+    regions: List.filled_by(rng.between(1, 4), at => Region {
+      name: "region {at}",
+      supply: rng.between(1, 4),
+      points: rng.between(1, 3),
+      opening_price: rng.between(1, 60),
+      cap: if rng.chance(0.3) { rng.below(4) } else { none },
+    }),
+    bidders: List.filled_by(rng.between(2, 6), at => Bidder {
+      name: "bidder {at}",
+      eligibility: rng.below(20),
+      cap: if rng.chance(0.3) { rng.below(7) } else { none },
+    }),
+    increment_percent: rng.between(1, 30),
+    activity_percent: rng.between(50, 100),
+    seed: rng.below(1000),
+  }
+}
+
+// Its price may be just out of range.
+fn Model.random_bid(self, edit rng: random.Rng) -> Bid {
+  from = @rules.regions[rng.below(@rules.regions.size)].name
+  to = @rules.regions[rng.below(@rules.regions.size)].name
+  blocks = rng.between(1, 3)
+  price = rng.between(max(@price[from] - 1, 1), @clock[from] + 1)
+  match rng.below(4) {
+    0 => add(to, blocks)
+    1 => reduce(from, blocks, price)
+    else => switch(from, to, blocks, price)
+  }
+}
+
+// Keeps the random bids that the model finds valid, and expects the library to refuse the others.
+fn Model.random_round(self, edit rng: random.Rng, edit auction: Auction) -> RoundBids {
+  var bids = RoundBids()
+  for bidder, terms in @rules.bidders {
+    if rng.chance(0.05) { continue }
+    bids[terms.name] = []
+    for _ in 0..rng.below(if auction.rounds_played == 0 { 30 } else { 12 }) {
+      bids[terms.name].push(@random_bid(edit rng))
+      if @is_valid(bidder, bids) { continue }
+      expect auction.play(bids) fails RoundError.bad_bids(_, _)
+      _ = bids[terms.name].pop()
+    }
+  }
+
+  bids
+}
+
+// Returns the number of rounds that the auction took.
+fn compare(seed: Int) -> Int {
+  var rng = random.new(seed)
+  rules = random_rules(edit rng)
+  var auction = Auction.new(rules), model = Model.new(rules)
+  while auction.rounds_played < 30 and not auction.is_closed {
+    bids = model.random_round(edit rng, edit auction)
+    report = auction.play(bids)
+    expect report.draw.sorted() == List.filled_by(rules.bidders.size, at => at)
+
+    queue = model.play(bids, report.draw)
+    expect report.orders.map(it => (Int(it.move.bidder), Int(it.blocks), Int(it.accepted)))
+      == queue.map(it => (it.bidder, it.blocks, it.accepted))
+    expect report.orders.all(it => (it.obstacle is none) == (it.accepted == it.blocks))
+    expect report.accounts.map(it => it.held.map(blocks => Int(blocks)))
+      == model.held.map(own => own.values())
+    expect report.accounts.map(it => it.eligibility) == model.eligibility
+    expect report.prices == model.price.values()
+    expect auction.is_closed == rules.regions.all(it => demand(model.held, it.name) <= it.supply)
+  }
+
+  if auction.outcome() is some(outcome) {
+    bills = model.held.map(own => own.map((region, blocks) => blocks * model.price[region]).sum())
+    expect outcome.winners.map(winner => winner.payment) == bills.filter(bill => bill > 0)
+  }
+
+  auction.rounds_played
+}
+
+test "a random auction goes as it does in the model" (seed: Int) { _ = compare(seed) }
+
+test "the random auctions are long enough to show something" {
+  expect List.filled_by(200, seed => compare(seed)).count(rounds => rounds >= 4) >= 50
+}
