@@ -4,7 +4,9 @@
 import random
 import ./bids { Bid, BidError, Offer, exit_orders, to_orders }
 import ./book { Account, Book, held_in }
-import ./orders { Order, PriceRange, net_change, posted_prices, process, sort_by_price }
+import ./orders {
+  Order, PriceRange, net_change, posted_prices, prices_are_fair, process, sort_by_price,
+}
 import ./rules { Count, Positive, Price, Rules, clock_price, next_eligibility, total_fits }
 
 // Each bidder's bids for one round, under its name. An empty list keeps a bidder's demand as it is.
@@ -133,7 +135,7 @@ pub fn Auction.play(edit self, bids: RoundBids) -> RoundReport {
   sort_by_price(edit orders, @ranges)
   process(edit book, edit orders)
   prices = posted_prices(book, orders, @ranges)
-  prove every order in orders { order.is_fairly_priced(prices) }
+  proof prices_are_fair(book, orders, @ranges, prices)
   book.apply_activity_rule(@rules.activity_percent)
 
   is_closed = not book.has_excess()

@@ -149,11 +149,20 @@ pub fn Book.room(self, move: Move, wanted: Count) -> Count {
 
 // Whether every rule would still hold if this many blocks moved.
 pub spec fn Book.allows(self, move: Move, blocks: Int) -> Bool {
+  @supply_allows(move, blocks) and @account_allows(move, blocks)
+}
+
+pub spec fn Book.supply_allows(self, move: Move, blocks: Int) -> Bool {
+  from = move.from else return true
+  region = @regions.get(from) else return false
+  (@demand.get(from) else 0) - blocks >= region.supply
+}
+
+pub spec fn Book.account_allows(self, move: Move, blocks: Int) -> Bool {
   account = @accounts.get(move.bidder) else return false
   var activity: Int = account.activity, total: Int = account.blocks
   if move.from is some(from) {
     region = @regions.get(from) else return false
-    if (@demand.get(from) else 0) - blocks < region.supply { return false }
     activity -= blocks * region.points
     total -= blocks
   }
@@ -173,6 +182,10 @@ pub spec fn Book.allows(self, move: Move, blocks: Int) -> Bool {
 pub fn Book.apply(edit self, move: Move, blocks: Count) {
   proved require @allows(move, blocks)
   claim @has_terms_of(old self)
+  claim every bidder, account in @accounts {
+    bidder == move.bidder or account == (old @accounts)[bidder]
+  }
+
   claim every at, total in @demand { total == (old @demand)[at] + change_in(at, move, blocks) }
   claim every bidder, account in @accounts {
     every at, held in account.held {

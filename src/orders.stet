@@ -1,6 +1,7 @@
 // Processes one round's bids: puts them in price order, accepts what the book has room for, and
 // sets the prices that follow.
 import ./book { Book, Limit, Move, change_in }
+import ./queue { Queue }
 import ./rules { Count, Positive, Price }
 
 // The prices that a region can end a round at.
@@ -130,9 +131,14 @@ pub fn process(edit book: Book, edit orders: List<Order>) {
     order.accepted == order.blocks or not book.allows(order.move, 1)
   }
 
+  claim every order in orders {
+    if order.is_refused_reduction() { not book.supply_allows(order.move, 1) }
+  }
+
   claim has_no_overtaking(orders)
 
-  while orders.find_where(order => order.room_in(book) > 0) is some(next) {
+  var queue = Queue.new(orders.size, book.regions.size, book.accounts.size)
+  while queue.pop() is some(next) {
     invariant book.has_terms_of(old book)
     invariant orders.size == old orders.size
     invariant every at, order in orders { order.is_same_bid((old orders)[at]) }
@@ -148,9 +154,9 @@ pub fn process(edit book: Book, edit orders: List<Order>) {
 
     invariant has_no_overtaking(orders)
 
-    blocks = orders[next].room_in(book)
-    book.apply(orders[next].move, blocks)
-    orders[next].accepted += blocks
+    invariant every at, order in orders { order.is_accounted_for(at, queue, book) }
+
+    orders[next].advance(next, edit book, edit queue)
   }
 
   for edit order in orders {
@@ -158,8 +164,39 @@ pub fn process(edit book: Book, edit orders: List<Order>) {
   }
 }
 
-fn Order.room_in(self, book: Book) -> Count {
-  if @accepted == @blocks { 0 } else { book.room(@move, @blocks - @accepted) }
+// Accepts as much of the order at this position as there's room for, and makes the rest wait.
+fn Order.advance(edit self, position: Size, edit book: Book, edit queue: Queue) {
+  claim @is_accounted_for(position, queue, book)
+  claim every other: Order {
+    every at: Int {
+      if other.is_accounted_for(at, old queue, old book) { other.is_accounted_for(at, queue, book) }
+    }
+  }
+
+  blocks = book.room(@move, @blocks - @accepted)
+  if blocks > 0 {
+    book.apply(@move, blocks)
+    @accepted += blocks
+    queue.wake_bidder(@move.bidder)
+    if @move.to is some(to) { queue.wake_region(to) }
+  }
+
+  if @accepted == @blocks { return }
+  if @move.from is some(from) and book.excess(from) == 0 {
+    queue.wait_for_region(position, from)
+  } else {
+    queue.wait_for_bidder(position, @move.bidder)
+  }
+}
+
+// An unfinished order is due for a try, or else it's waiting for the very thing that stops it.
+spec fn Order.is_accounted_for(self, at: Int, queue: Queue, book: Book) -> Bool {
+  @accepted == @blocks
+    or queue.is_due(at)
+    or (@move.from is some(from)
+      and queue.waits_for_region(at, from)
+      and not book.supply_allows(@move, 1))
+    or (queue.waits_for_bidder(at, @move.bidder) and not book.account_allows(@move, 1))
 }
 
 pub spec fn Order.is_same_bid(self, other: Order) -> Bool {
@@ -232,4 +269,23 @@ pub spec fn Order.is_fairly_priced(self, prices: [Price]) -> Bool {
   posted = prices.get(from) else return false
   asked = @price else return false
   (if @is_refused_reduction() { posted <= asked }) and (if @accepted > 0 { posted >= asked })
+}
+
+pub proof fn prices_are_fair(book: Book, orders: [Order], ranges: [PriceRange], prices: [Price]) {
+  require ranges.size == book.regions.size, prices.size == ranges.size
+  require is_in_price_order(orders), has_no_overtaking(orders)
+  require every order in orders { order.is_priced_in(ranges) }
+  require every order in orders {
+    if order.is_refused_reduction() { not book.supply_allows(order.move, 1) }
+  }
+
+  require every at, region in book.regions {
+    if book.demand[at] > region.supply {
+      prices[at] == ranges[at].clock
+    } else {
+      is_stopping_price(prices[at], at, orders, ranges[at].start)
+    }
+  }
+
+  claim every order in orders { order.is_fairly_priced(prices) }
 }
