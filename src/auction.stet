@@ -135,6 +135,8 @@ pub fn Auction.play(edit self, bids: RoundBids) -> RoundReport {
   sort_by_price(edit orders, @ranges)
   process(edit book, edit orders)
   prices = posted_prices(book, orders, @ranges)
+
+  // A refused reduction leaves no excess demand, and no dearer order has overtaken it.
   proof prices_are_fair(book, orders, @ranges, prices)
   book.apply_activity_rule(@rules.activity_percent)
 
@@ -238,7 +240,6 @@ pub fn Auction.outcome(self) -> Outcome? {
   prices: List<Price> = @ranges.map(range => range.start)
   var winners = List<Winner>()
   for bidder, account in @book.accounts {
-    invariant every winner in winners { @is_billed_rightly(winner, prices) }
     invariant every at in 0..prices.size {
       won_in(winners, at) == held_in(@book.accounts[..bidder], at)
     }

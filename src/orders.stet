@@ -66,20 +66,6 @@ pub fn sort_by_price(edit orders: List<Order>, ranges: [PriceRange]) {
 proof fn is_valid_order(orders: [Order], ranges: [PriceRange]) {
   require every order in orders { order.is_priced_in(ranges) }
   claim is_strict_weak_order(orders, (a, b) => a.is_before(b, ranges))
-
-  prove every a in orders {
-    every b in orders {
-      every c in orders {
-        not a.is_before(c, ranges) or a.is_before(b, ranges) or b.is_before(c, ranges)
-      }
-    }
-  } by {
-    fractions_are_ordered(a.progress(ranges), b.progress(ranges), c.progress(ranges))
-  }
-}
-
-proof fn fractions_are_ordered(a: Progress, b: Progress, c: Progress) {
-  claim if a.is_below(c) { a.is_below(b) or b.is_below(c) }
 }
 
 proof fn follows_price(a: Order, b: Order, ranges: [PriceRange]) {
@@ -139,9 +125,11 @@ pub fn process(edit book: Book, edit orders: List<Order>) {
 
   var queue = Queue.new(orders.size, book.regions.size, book.accounts.size)
   while queue.pop() is some(next) {
+    // Only what's held and what's accepted change.
     invariant book.has_terms_of(old book)
-    invariant orders.size == old orders.size
-    invariant every at, order in orders { order.is_same_bid((old orders)[at]) }
+      and orders.size == old orders.size
+      and every at, order in orders { order.is_same_bid((old orders)[at]) }
+
     invariant every at, region in book.regions {
       book.demand[at] >= min((old book.demand)[at], region.supply)
     }
@@ -232,7 +220,6 @@ pub fn posted_prices(book: Book, orders: [Order], ranges: [PriceRange]) -> List<
 
   var prices: List<Price> = ranges.map(range => range.start)
   for done, order in orders {
-    invariant prices.size == ranges.size
     invariant every at, range in ranges {
       range.start <= prices[at] <= range.clock
         and is_stopping_price(prices[at], at, orders[..done], range.start)

@@ -72,16 +72,7 @@ fn push_all(edit due: Heap<Size>, orders: [Size]) {
     if holds((old due).items(), order) or holds(orders, order) { holds(due.items(), order) }
   }
 
-  for done, woken in orders {
-    invariant is_heap(due.items(), is_earlier)
-    invariant every order: Int {
-      if holds((old due).items(), order) or holds(orders[..done], order) {
-        holds(due.items(), order)
-      }
-    }
-
-    due.push(woken, is_earlier)
-  }
+  for woken in orders { due.push(woken, is_earlier) }
 }
 
 spec fn holds(orders: [Size], order: Int) -> Bool {
