@@ -25,3 +25,23 @@ SPEC.md is silent on these. Each has the answer that the program gives today.
 6. A bidder whose reduction is refused isn't charged more, in that round, than the price at which
    it asked to leave.
 7. No block is sold twice, and each winner pays the final price for just the blocks that it holds.
+
+## Other rules
+- A round is refused as a whole if any bidder's bids are invalid, or if it names an unknown bidder.
+- A bidder's bids are invalid if they name an unknown region, have a price outside the round's
+  range, give up more than it holds, or both raise and lower its demand in one region.
+- They're also invalid if accepting them all would put the bidder over a cap or its eligibility, or
+  over a region's whole supply.
+- A bidder may make several bids in one region, such as reductions at two prices.
+- Ties between bidders go by a draw, made afresh each round from the seed. A bidder's own ties go
+  in the order that it listed them. The order of the bidders within a round doesn't matter.
+- The part of a bid that isn't accepted lapses at the end of its round. A bidder that still wants
+  to leave has to say so again.
+- The activity rule applies from the first round. Eligibility is rounded down, and an increment up.
+- Every region gets a clock price, even one without excess demand, since bids may bring it some.
+- Names are compared exactly. They can't be blank, or repeat among the regions or the bidders.
+- An unknown or repeated field in a file is refused.
+- Rules whose total points or total opening value exceed 2^63 - 1 are refused. So is a round after
+  which the value of all blocks at the next clock prices would.
+- A round after the close is refused. The command prints the rounds before a refused one, and no
+  outcome.
