@@ -83,6 +83,32 @@ test "the seed decides ties, and the order in which bids arrive doesn't" {
   expect 35 <= wins <= 65
 }
 
+test "each round has a draw of its own, which owes nothing to the one before" {
+  var auction = contested(Rules { ..small_rules(), increment_percent: 1, seed: each(0, 1, -7) })
+  firsts = List.filled_by(401, _ => auction.play_both([], []).draw[0])
+
+  // Each of the four ways for one draw to follow another should come up about 100 times.
+  var pairs = Map<(Size, Size), Int>()
+  for round in 1..firsts.size { pairs.increment((firsts[round - 1], firsts[round])) }
+  expect pairs.size == 4 and pairs.all((_, times) => 70 <= times <= 130)
+}
+
+test "a tie goes by its own round's draw, so nobody wins it in every round" {
+  var auction = contested(), leavers = Set<Size>()
+  for _ in 0..20 {
+    leave: List<Bid> = [reduce("north", 2, auction.ranges[0].clock)]
+    var trial = copy auction
+    report = trial.play_both(leave, leave)
+    expect report.accounts[report.draw[0]].blocks == 0
+    leavers.add(report.draw[0])
+
+    // The bids have no say in the draw.
+    expect auction.play_both([], []).draw == report.draw
+  }
+
+  expect leavers.size == 2
+}
+
 test "a refused round can be corrected" {
   var auction = contested()
   expect auction.play(Map.of_pairs([("cy", List<Bid>())])) fails RoundError.unknown_bidder("cy")
