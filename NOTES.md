@@ -37,6 +37,8 @@ SPEC.md is silent on these. Each has the answer that the program gives today.
   in the order that it listed them. The order of the bidders within a round doesn't matter.
 - The part of a bid that isn't accepted lapses at the end of its round. A bidder that still wants
   to leave has to say so again.
+- "Held back by" names what stops one more block once the round's bids are processed, before any
+  eligibility shrinks. Of several limits it names the first: supply, the bidder's cap, eligibility.
 - The activity rule applies from the first round. Eligibility is rounded down, and an increment up.
 - Every region gets a clock price, even one without excess demand, since bids may bring it some.
 - Names are compared exactly. They can't be blank, or repeat among the regions or the bidders.

@@ -41,6 +41,49 @@ test "an open auction ends with the next round's prices" with scenarios {
   })
 }
 
+// Neither reduction is accepted, so Aster's points and Birch's cap stay full.
+test "a bid that's held back is shown with the limit that holds it" with scenarios {
+  with_example(() => {
+    write_file(
+      "rules",
+      """
+        \{
+          "increment_percent": 10,
+          "activity_percent": 50,
+          "regions": [
+            \{"name": "Coast", "supply": 2, "points": 1, "opening_price": 100},
+            \{"name": "Hills", "supply": 1, "points": 1, "opening_price": 100}
+          ],
+          "bidders": [
+            \{"name": "Aster", "eligibility": 1},
+            \{"name": "Birch", "eligibility": 2, "cap": 1},
+            \{"name": "Cedar", "eligibility": 1},
+            \{"name": "Dogwood", "eligibility": 1}
+          ]
+        }
+        """,
+    )
+
+    coast = `{"type": "add", "region": "Coast", "blocks": 1}`
+    hills = `{"type": "add", "region": "Hills", "blocks": 1}`
+    leave = `{"type": "reduce", "region": "Coast", "blocks": 1, "price": 105}`
+    output = run_bids("""
+      [
+        \{"Aster": [{coast}], "Birch": [{coast}], "Cedar": [{hills}], "Dogwood": [{hills}]},
+        \{"Aster": [{leave}, {hills}], "Birch": [{leave}, {hills}], "Cedar": [], "Dogwood": []}
+      ]
+      """).stdout
+
+    row = each(
+      "Bidder  Bid                         Accepted  Held back by",
+      "Aster   add 1 to Hills                     0  eligibility",
+      "Birch   add 1 to Hills                     0  the bidder's cap",
+      "Aster   reduce 1 from Coast at 105         0  no excess demand",
+    )
+    expect output.contains("\n{row}\n")
+  })
+}
+
 test "a refused round exits with 1, after the rounds before it" with scenarios {
   with_example(() => {
     expect run_bids(`[{"Aster": [{"type": "add", "region": "Coast", "blocks": 4}]}]`)

@@ -2,11 +2,22 @@
 import random
 import ./auction { Auction, RoundBids, RoundError }
 import ./bids { Bid }
+import ./book { Limit }
 import ./helpers { add, reduce, switch }
+import ./orders { Order }
 import ./rules { Bidder, Region, Rules }
 
 // Regions go by name here. "" stands for none.
-data Request { bidder: Int, from: Text, to: Text, blocks: Int, price: Int, accepted: Int = 0 }
+data Request {
+  bidder: Int,
+  from: Text,
+  to: Text,
+  blocks: Int,
+  price: Int,
+  is_implied: Bool = false,
+  accepted: Int = 0,
+  obstacle: Limit? = none,
+}
 
 type Holdings = List<Map<Text, Int>>
 
@@ -55,7 +66,7 @@ fn Model.requests(self, bidder: Int, bids: RoundBids) -> List<Request> {
   own = bids.get(@rules.bidders[bidder].name)
     else return @held[bidder].filter_map((from, blocks) => {
       if blocks > 0 {
-        Request { bidder, from, to: "", blocks, price: @price[from] }
+        Request { bidder, from, to: "", blocks, price: @price[from], is_implied: true }
       } else {
         none
       }
@@ -105,6 +116,25 @@ fn Model.accept(edit self, edit request: Request) -> Bool {
   false
 }
 
+// Moves one more block, and names the first rule that this breaks.
+fn Model.obstacle(self, request: Request) -> Limit? {
+  if request.accepted == request.blocks { return none }
+
+  held = moved(@held, request, 1)
+  own = held[request.bidder]
+  if @rules.regions.any(it => it.name == request.from and demand(held, it.name) < it.supply) {
+    :supply
+  } else if @rules.regions.any(it => own[it.name] > min(it.supply, it.cap else it.supply)) {
+    :region_cap
+  } else if @rules.bidders[request.bidder].cap is some(cap) and own.values().sum() > cap {
+    :bidder_cap
+  } else if @points(own) > @eligibility[request.bidder] {
+    :eligibility
+  } else {
+    panic("the model left a request that had room")
+  }
+}
+
 // Each request joins a queue in price order, and the queue is retried after every change.
 fn Model.play(edit self, bids: RoundBids, draw: [Size]) -> List<Request> {
   var queue = List<Request>()
@@ -117,6 +147,8 @@ fn Model.play(edit self, bids: RoundBids, draw: [Size]) -> List<Request> {
       at = if @accept(edit queue[at]) { 0 } else { at + 1 }
     }
   }
+
+  for edit request in queue { request.obstacle = @obstacle(request) }
 
   for region in copy @rules.regions {
     name = region.name
@@ -190,25 +222,37 @@ fn Model.random_round(self, edit rng: random.Rng, edit auction: Auction) -> Roun
   bids
 }
 
-// Returns the number of rounds that the auction took.
-fn compare(seed: Int) -> Int {
+fn as_request(order: Order, regions: [Region]) -> Request {
+  Request {
+    bidder: order.move.bidder,
+    from: if order.move.from is some(from) { regions[from].name } else { "" },
+    to: if order.move.to is some(to) { regions[to].name } else { "" },
+    blocks: order.blocks,
+    price: order.price else 0,
+    is_implied: order.is_implied,
+    accepted: order.accepted,
+    obstacle: order.obstacle,
+  }
+}
+
+// Returns each round's requests.
+fn compare(seed: Int) -> List<List<Request>> {
   var rng = random.new(seed)
   rules = random_rules(edit rng)
-  var auction = Auction.new(rules), model = Model.new(rules)
+  var auction = Auction.new(rules), model = Model.new(rules), rounds = List<List<Request>>()
   while auction.rounds_played < 30 and not auction.is_closed {
     bids = model.random_round(edit rng, edit auction)
     report = auction.play(bids)
     expect report.draw.sorted() == List.filled_by(rules.bidders.size, at => at)
 
     queue = model.play(bids, report.draw)
-    expect report.orders.map(it => (Int(it.move.bidder), Int(it.blocks), Int(it.accepted)))
-      == queue.map(it => (it.bidder, it.blocks, it.accepted))
-    expect report.orders.all(it => (it.obstacle is none) == (it.accepted == it.blocks))
+    expect report.orders.map(order => as_request(order, rules.regions)) == queue
     expect report.accounts.map(it => it.held.map(blocks => Int(blocks)))
       == model.held.map(own => own.values())
     expect report.accounts.map(it => it.eligibility) == model.eligibility
     expect report.prices == model.price.values()
     expect auction.is_closed == rules.regions.all(it => demand(model.held, it.name) <= it.supply)
+    rounds.push(queue)
   }
 
   if auction.outcome() is some(outcome) {
@@ -216,11 +260,17 @@ fn compare(seed: Int) -> Int {
     expect outcome.winners.map(winner => winner.payment) == bills.filter(bill => bill > 0)
   }
 
-  auction.rounds_played
+  rounds
 }
 
 test "a random auction goes as it does in the model" (seed: Int) { _ = compare(seed) }
 
-test "the random auctions are long enough to show something" {
-  expect List.filled_by(200, seed => compare(seed)).count(rounds => rounds >= 4) >= 50
+test "the random auctions are long and varied enough to show something" {
+  auctions = List.filled_by(200, seed => compare(seed))
+  expect auctions.count(rounds => rounds.size >= 4) >= 50
+
+  // A region's cap never holds a bid back, since bids that could exceed it are refused.
+  requests = auctions.flat_map(rounds => rounds.flat_map(round => round))
+  expect Limit.all.filter(limit => requests.any(it => it.obstacle == limit))
+    == [:supply, :bidder_cap, :eligibility]
 }
