@@ -50,7 +50,11 @@ that's left out asks to drop everything at the start prices.
 
 1. Each region has a start price, and a clock price that's one increment higher. In the first round,
    both are the opening price.
-2. Additions go first. Reductions and switches follow, by how far along that range their price is.
+2. Bids go by how far along that range their price is. An addition counts as being at the start
+   price, so it ties with the reductions and switches there, and goes ahead of all others. Ties
+   between bidders go by the round's draw, and a bidder's own ties in the order that it listed them.
+   So if a bidder lists a switch at the start price and then an addition, and each needs its one
+   spare point, it gets the switch and not the addition.
 3. Each bid is accepted as far as it keeps demand at or above supply in the region that it leaves,
    and keeps its bidder within its caps and points. The rest waits, and goes ahead of later bids if
    room appears in that round.

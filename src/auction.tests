@@ -69,6 +69,27 @@ test "a switch that lacks the points stays put, and the price goes on rising" {
   expect report.prices == [100, 55, 10]
 }
 
+test "an addition ties with a switch at the start price, so the one listed first goes first" {
+  var auction = Auction.new(Rules {
+    ..small_rules(),
+    regions: small_rules().regions
+      + ["west", "east"].map(name => Region { name, supply: 1, points: 1, opening_price: 10 }),
+    bidders: [Bidder { name: "ann", eligibility: 3 }, Bidder { name: "bo", eligibility: 2 }],
+    activity_percent: 50,
+  })
+
+  _ = auction.play_both([add("south", 1), add("west", 1)], [add("south", 2)])
+
+  // Ann has one spare point. The switch and the addition each need it, since west won't let her go.
+  (first, second, held) = each(
+    (switch("south", "north", 1, 50), add("east", 1), [1, 0, 1, 0]),
+    (add("east", 1), switch("south", "north", 1, 50), [0, 1, 1, 1]),
+    (switch("south", "north", 1, 51), add("east", 1), [0, 1, 1, 1]),
+  )
+
+  expect auction.play_both([first, second, reduce("west", 1, 10)], []).accounts[0].held == held
+}
+
 test "the seed decides ties, and the order in which bids arrive doesn't" {
   var wins = 0
   leave: List<Bid> = [reduce("north", 2, 105)]
