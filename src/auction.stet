@@ -228,6 +228,13 @@ pub fn Auction.outcome(self) -> Outcome? {
       and every winner in outcome.winners { @is_billed_rightly(winner, outcome.prices) }
   }
 
+  // Each bidder with a block is listed once, and nobody else is, so nobody pays for another.
+  claim if result is some(outcome) {
+    every bidder, account in @book.accounts {
+      times_listed(outcome.winners, bidder) == if account.held.sum() > 0 { 1 } else { 0 }
+    }
+  }
+
   // Every block is either sold once or unsold.
   claim if result is some(outcome) {
     every at, region in @rules.regions {
@@ -242,6 +249,10 @@ pub fn Auction.outcome(self) -> Outcome? {
   for bidder, account in @book.accounts {
     invariant every at in 0..prices.size {
       won_in(winners, at) == held_in(@book.accounts[..bidder], at)
+    }
+
+    invariant every other, its in @book.accounts {
+      times_listed(winners, other) == if other < bidder and its.blocks > 0 { 1 } else { 0 }
     }
 
     if account.blocks == 0 { continue }
@@ -259,6 +270,10 @@ fn cost(held: [Count], prices: [Price]) -> Count {
   var total: Count = 0
   for at, blocks in held { total += blocks * prices[at] }
   total
+}
+
+spec fn times_listed(winners: [Winner], bidder: Int) -> Int {
+  winners.count(winner => winner.bidder == bidder)
 }
 
 spec fn won_in(winners: [Winner], region: Int) -> Int {

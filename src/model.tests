@@ -257,7 +257,8 @@ fn compare(seed: Int) -> List<List<Request>> {
 
   if auction.outcome() is some(outcome) {
     bills = model.held.map(own => own.map((region, blocks) => blocks * model.price[region]).sum())
-    expect outcome.winners.map(winner => winner.payment) == bills.filter(bill => bill > 0)
+    expect outcome.winners.map(winner => (Int(winner.bidder), Int(winner.payment)))
+      == List.filled_by(bills.size, at => (Int(at), bills[at])).filter(((_, bill)) => bill > 0)
   }
 
   rounds
