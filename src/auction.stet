@@ -185,7 +185,7 @@ fn Auction.collect_orders(self, bids: RoundBids, draw: [Size]) -> List<Order> {
         fail RoundError.bad_bids(name, problem)
       })
     } else {
-      orders.append(exit_orders(bidder, account, @ranges))
+      orders.append(exit_orders(bidder, account, offer))
     }
   }
 

@@ -47,9 +47,75 @@ pub BidError is Shown {
 // What's on offer in a round.
 pub data Offer { regions: [Region], ranges: [PriceRange], positions: read Map<Text, Size> }
 
+// Whether `positions` finds each region by its name, and finds nothing else.
+pub spec fn Offer.is_indexed(self) -> Bool {
+  (every name, at in @positions { at < @regions.size and @regions[at].name == name })
+    and every region in @regions { @positions.has(region.name) }
+}
+
+// What's asked for, in a form that a bid and an order can share. Regions go by name.
+pub spec data Request {
+  bidder: Int,
+  from: Text?,
+  to: Text?,
+  blocks: Int,
+  price: Int?,
+  is_implied: Bool = false,
+}
+
+pub spec fn request_in_bid(bid: Bid, bidder: Int) -> Request {
+  match bid {
+    :add(it) => Request { bidder, from: none, to: it.region, blocks: it.blocks, price: none }
+    :reduce(it) => Request { bidder, from: it.region, to: none, blocks: it.blocks, price: it.price }
+    :switch(it) => Request { bidder, from: it.from, to: it.to, blocks: it.blocks, price: it.price }
+  }
+}
+
+pub spec fn request_in_order(order: Order, regions: [Region]) -> Request {
+  Request {
+    bidder: order.move.bidder,
+    from: if order.move.from is some(from) { name_of(regions, from) } else { none },
+    to: if order.move.to is some(to) { name_of(regions, to) } else { none },
+    blocks: order.blocks,
+    price: order.price,
+    is_implied: order.is_implied,
+  }
+}
+
+pub spec fn requests_in(orders: [Order], regions: [Region]) -> [Request] {
+  orders.map(order => request_in_order(order, regions))
+}
+
+// Silence asks to give up all that's held in each region, at its start price.
+pub spec fn requests_in_silence(
+  bidder: Int,
+  held: [Count],
+  regions: [Region],
+  ranges: [PriceRange],
+) -> [Request] {
+  range_list(0, held.size).filter(at => (held.get(at) else 0) > 0).map(at => Request {
+    bidder,
+    from: name_of(regions, at),
+    to: none,
+    blocks: held.get(at) else 0,
+    price: ranges.get(at)?.start,
+    is_implied: true,
+  })
+}
+
+// A position that has no region gets a name that no region can have.
+spec fn name_of(regions: [Region], at: Int) -> Text {
+  if 0 <= at < regions.size { regions[at].name } else { "" }
+}
+
 // Checks a bidder's bids, and returns an order for each. They have to make sense together: if all
 // were accepted in full, the bidder would be within its caps and its eligibility.
 pub fn to_orders(bids: [Bid], bidder: Size, account: Account, offer: Offer) -> List<Order> {
+  proved require offer.is_indexed()
+  claim if succeeds {
+    requests_in(result, offer.regions) == bids.map(bid => request_in_bid(bid, bidder))
+  }
+
   claim if succeeds {
     result.size == bids.size and every order in result { order.is_ready(offer.ranges) }
   }
@@ -69,20 +135,30 @@ pub fn to_orders(bids: [Bid], bidder: Size, account: Account, offer: Offer) -> L
 }
 
 // The orders of a bidder that handed in nothing: it leaves every region at the start price.
-pub fn exit_orders(bidder: Size, account: Account, ranges: [PriceRange]) -> List<Order> {
-  claim every order in result { order.is_ready(ranges) }
+pub fn exit_orders(bidder: Size, account: Account, offer: Offer) -> List<Order> {
+  claim requests_in(result, offer.regions)
+    == requests_in_silence(bidder, account.held, offer.regions, offer.ranges)
+  claim every order in result { order.is_ready(offer.ranges) }
 
   var orders = List<Order>()
   for from, blocks in account.held {
+    invariant requests_in(orders, offer.regions)
+      == requests_in_silence(bidder, account.held[..from], offer.regions, offer.ranges)
+
     if blocks == 0 { continue }
     move = Move { bidder, from, to: none }
-    orders.push(Order { move, blocks, price: ranges[from].start, is_implied: true })
+    orders.push(Order { move, blocks, price: offer.ranges[from].start, is_implied: true })
   }
 
   orders
 }
 
 fn Bid.to_order(self, bidder: Size, offer: Offer) -> Order {
+  proved require offer.is_indexed()
+  claim if succeeds {
+    request_in_order(result, offer.regions) == request_in_bid(self, bidder)
+  }
+
   match self {
     :add(bid) => Order {
       move: Move { bidder, from: none, to: offer.find(bid.region) },

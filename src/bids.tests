@@ -8,8 +8,9 @@ const regions: List<Region> = [
 const ranges = [PriceRange { start: 100, clock: 110 }, PriceRange { start: 50, clock: 55 }]
 const account = Account { held: [2, 0], blocks: 2, activity: 2, eligibility: 4, cap: 3 }
 
+const positions = Map<Text, Size>.of_pairs([("north", 0), ("south", 1)])
+
 fn checked(bids: [Bid]) -> List<Order> {
-  positions = Map<Text, Size>.of_pairs([("north", 0), ("south", 1)])
   to_orders(bids, 7, account, Offer { regions, ranges, positions })
 }
 
@@ -65,6 +66,6 @@ test "a request has to be within the caps and the eligibility" {
 
 test "silence is a reduction to nothing at the start price" {
   move = Move { bidder: 7, from: 0, to: none }
-  expect exit_orders(7, account, ranges)
+  expect exit_orders(7, account, Offer { regions, ranges, positions })
     == [Order { move, blocks: 2, price: 100, is_implied: true }]
 }
