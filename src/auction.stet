@@ -2,12 +2,15 @@
 //
 // Lists of regions and of bidders are always in the order that the rules give them.
 import random
-import ./bids { Bid, BidError, Offer, exit_orders, to_orders }
+import ./bids {
+  Bid, BidError, Offer, Request, exit_orders, request_in_bid, request_in_order, requests_in,
+  requests_in_silence, to_orders,
+}
 import ./book { Account, Book, held_in }
 import ./orders {
   Order, PriceRange, net_change, posted_prices, prices_are_fair, process, sort_by_price,
 }
-import ./rules { Count, Positive, Price, Rules, clock_price, next_eligibility, total_fits }
+import ./rules { Count, Positive, Price, Region, Rules, clock_price, next_eligibility, total_fits }
 
 // Each bidder's bids for one round, under its name. An empty list keeps a bidder's demand as it is.
 // A bidder that's left out asks to drop all of it at the start prices.
@@ -21,7 +24,7 @@ pub type Auction {
   pub readonly is_closed: Bool = false,
 }
   claim @book.regions == @rules.regions and @ranges.size == @rules.regions.size
-  claim @book.accounts.size == @rules.bidders.size
+  claim @book.accounts.size == @rules.bidders.size and @rules.has_distinct_names()
   claim every at, bidder in @rules.bidders {
     @book.accounts[at].cap == bidder.cap and @book.accounts[at].eligibility <= bidder.eligibility
   }
@@ -84,6 +87,15 @@ pub fn Auction.play(edit self, bids: RoundBids) -> RoundReport {
     @is_closed == every at, region in @rules.regions { @book.demand[at] <= region.supply }
   }
 
+  // The report's orders are the bids that were handed in, with none lost, changed or made up.
+  claim if succeeds { has_each_once(result.draw, @rules.bidders.size) }
+  claim if succeeds {
+    is_permutation(
+      requests_in(result.orders, @rules.regions),
+      (old self).handed_in(bids, result.draw),
+    )
+  }
+
   // A withdrawal never leaves a wanted block unsold.
   claim every at, region in @rules.regions {
     @book.demand[at] >= min((old @book).demand[at], region.supply)
@@ -132,8 +144,11 @@ pub fn Auction.play(edit self, bids: RoundBids) -> RoundReport {
   number = @rounds_played + 1
   draw = draw_lots(@rules, number)
   var orders = @collect_orders(bids, draw), book = @book
+  spec collected = orders
   sort_by_price(edit orders, @ranges)
+  spec sorted = orders
   process(edit book, edit orders)
+  proof keeps_requests(collected, sorted, orders, @rules.regions)
   prices = posted_prices(book, orders, @ranges)
 
   // A refused reduction leaves no excess demand, and no dearer order has overtaken it.
@@ -153,8 +168,42 @@ spec fn Auction.is_described_by(self, report: RoundReport) -> Bool {
     and every at, range in @ranges { range.start == report.prices[at] }
 }
 
+spec fn has_each_once(draw: [Size], bidder_count: Int) -> Bool {
+  draw.size == bidder_count
+    and every bidder in 0..bidder_count { draw.count(each => each == bidder) == 1 }
+}
+
+// What one bidder asks for in a round, by its bids or by its silence.
+spec fn Auction.requests_of(self, bids: RoundBids, bidder: Int) -> [Request] {
+  terms = @rules.bidders.get(bidder) else return []
+  account = @book.accounts.get(bidder) else return []
+  own = bids.get(terms.name)
+    else return requests_in_silence(bidder, account.held, @rules.regions, @ranges)
+  own.map(bid => request_in_bid(bid, bidder))
+}
+
+spec fn Auction.handed_in(self, bids: RoundBids, draw: [Size]) -> [Request] {
+  draw.flat_map(bidder => @requests_of(bids, bidder))
+}
+
+proof fn keeps_requests(
+  collected: [Order],
+  sorted: [Order],
+  processed: [Order],
+  regions: [Region],
+) {
+  require is_permutation(sorted, collected), processed.size == sorted.size
+  require every at, order in processed { order.is_same_bid(sorted[at]) }
+  claim is_permutation(requests_in(processed, regions), requests_in(collected, regions))
+
+  permutation_map(sorted, collected, order => request_in_order(order, regions))
+  prove identical(requests_in(processed, regions), requests_in(sorted, regions))
+}
+
 // A fresh draw for each round keeps any bidder from winning every tie.
 fn draw_lots(rules: Rules, round: Positive) -> List<Size> {
+  claim has_each_once(result, rules.bidders.size)
+
   var draw: List<Size> = List.filled_by(rules.bidders.size, at => at)
   var rng = random.stream(rules.seed, round)
   rng.shuffle(edit draw)
@@ -163,6 +212,10 @@ fn draw_lots(rules: Rules, round: Positive) -> List<Size> {
 
 // Every bidder's orders, in the order of the draw.
 fn Auction.collect_orders(self, bids: RoundBids, draw: [Size]) -> List<Order> {
+  claim if succeeds {
+    identical(requests_in(result, @rules.regions), @handed_in(bids, draw))
+  }
+
   claim if succeeds {
     every order in result { order.is_ready(@ranges) }
   }
@@ -177,7 +230,9 @@ fn Auction.collect_orders(self, bids: RoundBids, draw: [Size]) -> List<Order> {
   offer = Offer { regions: @rules.regions, ranges: @ranges, positions }
 
   var orders = List<Order>()
-  for bidder in draw {
+  for done, bidder in draw {
+    invariant identical(requests_in(orders, @rules.regions), @handed_in(bids, draw[..done]))
+
     name = @rules.bidders[bidder].name
     account = @book.accounts[bidder]
     if bids.get(name) is some(own) {

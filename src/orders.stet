@@ -188,7 +188,10 @@ spec fn Order.is_accounted_for(self, at: Int, queue: Queue, book: Book) -> Bool 
 }
 
 pub spec fn Order.is_same_bid(self, other: Order) -> Bool {
-  @move == other.move and @blocks == other.blocks and @price == other.price
+  @move == other.move
+    and @blocks == other.blocks
+    and @price == other.price
+    and @is_implied == other.is_implied
 }
 
 // No block leaves a region while an earlier reduction there is still waiting.

@@ -51,6 +51,8 @@ pub RulesError is Shown {
 // Refuses names that would be ambiguous, and totals that wouldn't fit in an Int. No demand can
 // exceed the bidders' points, and no request can use more than the regions' points.
 pub fn Rules.validate(self) {
+  claim if succeeds { @has_distinct_names() }
+
   if first_repeat(@regions.map(region => region.name)) is some(name) {
     fail RulesError.repeated_region(name)
   }
@@ -69,9 +71,17 @@ pub fn Rules.validate(self) {
   }
 }
 
+pub spec fn Rules.has_distinct_names(self) -> Bool {
+  @regions.all_distinct(region => region.name) and @bidders.all_distinct(bidder => bidder.name)
+}
+
 fn first_repeat(names: [Name]) -> Text? {
+  claim (result is none) == names.all_distinct(name => name)
+
   var seen = Set<Text>()
-  for name in names {
+  for done, name in names {
+    invariant every other in seen { names[..done].has(other) }
+
     if seen.has(name) { return name }
     seen.add(name)
   }
