@@ -3,8 +3,8 @@
 // Lists of regions and of bidders are always in the order that the rules give them.
 import random
 import ./bids {
-  Bid, BidError, Offer, Request, exit_orders, request_in_bid, request_in_order, requests_in,
-  requests_in_silence, to_orders,
+  Bid, BidError, Offer, Request, are_valid, exit_orders, request_in_bid, request_in_order,
+  requests_in, requests_in_silence, to_orders,
 }
 import ./book { Account, Book, held_in }
 import ./orders {
@@ -85,6 +85,12 @@ pub fn Auction.play(edit self, bids: RoundBids) -> RoundReport {
   claim if succeeds { @is_described_by(result) }
   claim if succeeds {
     @is_closed == every at, region in @rules.regions { @book.demand[at] <= region.supply }
+  }
+
+  // Invalid bids are always refused, and valid ones never are.
+  claim if succeeds { (old self).is_valid_round(bids) }
+  claim if not old @is_closed and (old self).is_valid_round(bids) {
+    succeeds or fails RoundError.prices_too_high
   }
 
   // The report's orders are the bids that were handed in, with none lost, changed or made up.
@@ -173,6 +179,20 @@ spec fn has_each_once(draw: [Size], bidder_count: Int) -> Bool {
     and every bidder in 0..bidder_count { draw.count(each => each == bidder) == 1 }
 }
 
+spec fn Auction.is_valid_round(self, bids: RoundBids) -> Bool {
+  (every name, _ in bids {
+    any bidder in @rules.bidders { bidder.name == name }
+  }) and every bidder in 0..@rules.bidders.size { @has_valid_bids(bids, bidder) }
+}
+
+// Silence is always valid.
+spec fn Auction.has_valid_bids(self, bids: RoundBids, bidder: Int) -> Bool {
+  terms = @rules.bidders.get(bidder) else return false
+  account = @book.accounts.get(bidder) else return false
+  own = bids.get(terms.name) else return true
+  are_valid(own.map(bid => request_in_bid(bid, bidder)), account, @rules.regions, @ranges)
+}
+
 // What one bidder asks for in a round, by its bids or by its silence.
 spec fn Auction.requests_of(self, bids: RoundBids, bidder: Int) -> [Request] {
   terms = @rules.bidders.get(bidder) else return []
@@ -212,6 +232,8 @@ fn draw_lots(rules: Rules, round: Positive) -> List<Size> {
 
 // Every bidder's orders, in the order of the draw.
 fn Auction.collect_orders(self, bids: RoundBids, draw: [Size]) -> List<Order> {
+  proved require has_each_once(draw, @rules.bidders.size)
+  claim succeeds == @is_valid_round(bids)
   claim if succeeds {
     identical(requests_in(result, @rules.regions), @handed_in(bids, draw))
   }
@@ -232,6 +254,7 @@ fn Auction.collect_orders(self, bids: RoundBids, draw: [Size]) -> List<Order> {
   var orders = List<Order>()
   for done, bidder in draw {
     invariant identical(requests_in(orders, @rules.regions), @handed_in(bids, draw[..done]))
+    invariant every earlier in draw[..done] { @has_valid_bids(bids, earlier) }
 
     name = @rules.bidders[bidder].name
     account = @book.accounts[bidder]

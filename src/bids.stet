@@ -1,6 +1,8 @@
 // What a bidder hands in for a round, and the checks that turn it into orders.
+part proofs/bids
+
 import json { Json }
-import ./book { Account, Move, holding_limit }
+import ./book { Account, Move, holding_limit, is_under, is_within_limits }
 import ./orders { Order, PriceRange }
 import ./rules { Count, Positive, Price, Region }
 
@@ -47,9 +49,11 @@ pub BidError is Shown {
 // What's on offer in a round.
 pub data Offer { regions: [Region], ranges: [PriceRange], positions: read Map<Text, Size> }
 
-// Whether `positions` finds each region by its name, and finds nothing else.
+// Whether each region has a range and a name of its own, by which `positions` finds it.
 pub spec fn Offer.is_indexed(self) -> Bool {
-  (every name, at in @positions { at < @regions.size and @regions[at].name == name })
+  @ranges.size == @regions.size
+    and @regions.all_distinct(region => region.name)
+    and (every name, at in @positions { at < @regions.size and @regions[at].name == name })
     and every region in @regions { @positions.has(region.name) }
 }
 
@@ -108,27 +112,113 @@ spec fn name_of(regions: [Region], at: Int) -> Text {
   if 0 <= at < regions.size { regions[at].name } else { "" }
 }
 
+// Whether one bidder's requests may be handed in together, by the rules in NOTES.md.
+pub spec fn are_valid(
+  requests: [Request],
+  account: Account,
+  regions: [Region],
+  ranges: [PriceRange],
+) -> Bool {
+  wanted = wanted_after(requests, account.held, regions)
+  (every request in requests { is_on_offer(request, regions, ranges) })
+    and (every at, region in regions {
+      can_change(
+        account.held.get(at) else 0,
+        asked_into(requests, region.name),
+        asked_out_of(requests, region.name),
+        region,
+      )
+    })
+    and is_under(wanted.sum(), account.cap)
+    and range_list(0, regions.size)
+        .sum(at => (wanted.get(at) else 0) * (regions.get(at)?.points else 0))
+      <= account.eligibility
+}
+
+// Its regions exist, and its price is in the range of the one that it leaves.
+spec fn is_on_offer(request: Request, regions: [Region], ranges: [PriceRange]) -> Bool {
+  (if request.to is some(to) {
+    any region in regions { region.name == to }
+  })
+    and if request.from is some(from) {
+      any at, range in ranges {
+        at < regions.size
+          and regions[at].name == from
+          and range.start <= (request.price else 0) <= range.clock
+      }
+    }
+}
+
+// Demand in a region moves only one way, and stays between nothing and the region's limits.
+spec fn can_change(held: Int, raised: Int, lowered: Int, region: Region) -> Bool {
+  (raised == 0 or lowered == 0)
+    and lowered <= held
+    and held + raised <= region.supply
+    and is_under(held + raised, region.cap)
+}
+
+spec fn asked_into(requests: [Request], region: Text) -> Int {
+  requests.sum(request => if request.to == region { request.blocks } else { 0 })
+}
+
+spec fn asked_out_of(requests: [Request], region: Text) -> Int {
+  requests.sum(request => if request.from == region { request.blocks } else { 0 })
+}
+
+spec fn wanted_after(requests: [Request], held: [Count], regions: [Region]) -> [Int] {
+  range_list(0, regions.size).map(at => {
+    name = name_of(regions, at)
+    (held.get(at) else 0) + asked_into(requests, name) - asked_out_of(requests, name)
+  })
+}
+
 // Checks a bidder's bids, and returns an order for each. They have to make sense together: if all
 // were accepted in full, the bidder would be within its caps and its eligibility.
 pub fn to_orders(bids: [Bid], bidder: Size, account: Account, offer: Offer) -> List<Order> {
+  spec requests = bids.map(bid => request_in_bid(bid, bidder))
+
   proved require offer.is_indexed()
-  claim if succeeds {
-    requests_in(result, offer.regions) == bids.map(bid => request_in_bid(bid, bidder))
-  }
+  proved require account.held.size == offer.regions.size
+    and is_within_limits(account, offer.regions)
+  claim succeeds == are_valid(requests, account, offer.regions, offer.ranges)
+  claim if succeeds { identical(requests_in(result, offer.regions), requests) }
 
   claim if succeeds {
     result.size == bids.size and every order in result { order.is_ready(offer.ranges) }
   }
 
   var orders = List<Order>()
-  for bid in bids { orders.push(bid.to_order(bidder, offer)) }
+  for done, bid in bids {
+    invariant identical(requests_in(orders, offer.regions), requests[..done])
+    invariant every request in requests[..done] {
+      is_on_offer(request, offer.regions, offer.ranges)
+    }
 
+    invariant every order in orders {
+      order.is_ready(offer.ranges) and is_among(order, offer.regions)
+    }
+
+    proof if requests[done].from is some(name) and requests[done].to == name {
+      goes_both_ways(requests, done, name)
+    }
+
+    orders.push(bid.to_order(bidder, offer))
+  }
+
+  proof counts_by_name(orders, offer.regions)
   wanted = wanted_blocks(orders, account.held, offer.regions)
+  prove wanted == wanted_after(requests, account.held, offer.regions)
   blocks = wanted.sum()
   if account.cap is some(cap) and blocks > cap { fail BidError.over_bidder_cap(blocks, cap) }
 
   var points: Count = 0
-  for at, region in offer.regions { points += wanted[at] * region.points }
+  for at, region in offer.regions {
+    invariant points == range_list(0, at)
+      .sum(it => (wanted.get(it) else 0) * (offer.regions.get(it)?.points else 0))
+
+    points += wanted[at] * region.points
+  }
+
   if points > account.eligibility { fail BidError.over_eligibility(points, account.eligibility) }
 
   orders
@@ -154,10 +244,16 @@ pub fn exit_orders(bidder: Size, account: Account, offer: Offer) -> List<Order> 
 }
 
 fn Bid.to_order(self, bidder: Size, offer: Offer) -> Order {
+  spec request = request_in_bid(self, bidder)
+
   proved require offer.is_indexed()
+  claim if succeeds { request_in_order(result, offer.regions) == request }
   claim if succeeds {
-    request_in_order(result, offer.regions) == request_in_bid(self, bidder)
+    result.is_ready(offer.ranges) and is_among(result, offer.regions)
   }
+
+  claim succeeds
+    == (is_on_offer(request, offer.regions, offer.ranges) and request.from != request.to)
 
   match self {
     :add(bid) => Order {
@@ -193,8 +289,28 @@ fn Offer.find_priced(self, name: Str, price: Price) -> Size {
 // What a bidder would hold if all its orders were accepted. Its demand in a region may only move
 // one way, so whichever parts are accepted, it never gives up a block that it doesn't hold.
 fn wanted_blocks(orders: [Order], held: [Count], regions: [Region]) -> List<Count> {
+  proved require held.size == regions.size
+  proved require every at, region in regions { can_change(held[at], 0, 0, region) }
+  claim succeeds == every at, region in regions {
+    can_change(held[at], sent_into(orders, at), sent_out_of(orders, at), region)
+  }
+
+  claim if succeeds {
+    result.size == held.size and every at, blocks in result {
+      blocks == held[at] + sent_into(orders, at) - sent_out_of(orders, at)
+    }
+  }
+
   var wanted = copy held
-  for order in orders {
+  for done, order in orders {
+    invariant wanted.size == held.size and every at, region in regions {
+      raised = sent_into(orders[..done], at)
+      lowered = sent_out_of(orders[..done], at)
+      can_change(held[at], raised, lowered, region) and wanted[at] == held[at] + raised - lowered
+    }
+
+    proof totals_grow(orders, done, order.move.from else 0)
+    proof totals_grow(orders, done, order.move.to else 0)
     if order.move.from is some(from) {
       name = regions[from].name
       if wanted[from] > held[from] { fail BidError.both_directions(name) }
