@@ -8,9 +8,13 @@ import ./bids {
 }
 import ./book { Account, Book, held_in }
 import ./orders {
-  Order, PriceRange, net_change, posted_prices, prices_are_fair, process, sort_by_price,
+  Order, PriceRange, is_stopping_price, net_change, posted_prices, prices_are_fair, process,
+  sort_by_price,
 }
-import ./rules { Count, Positive, Price, Region, Rules, clock_price, next_eligibility, total_fits }
+import ./rules {
+  Count, Positive, Price, Region, Rules, clock_price, next_eligibility, raised_once,
+  total_covers_each, total_fits, total_for,
+}
 
 // Each bidder's bids for one round, under its name. An empty list keeps a bidder's demand as it is.
 // A bidder that's left out asks to drop all of it at the start prices.
@@ -64,7 +68,23 @@ pub RoundError is Shown {
 
 // Opens an auction. The first round is at the opening prices.
 pub fn Auction.new(take rules: Rules) -> Auction {
-  claim if succeeds { result.rules == rules and not result.is_closed }
+  claim succeeds == rules.is_valid()
+  claim if succeeds {
+    result.rules == rules and result.rounds_played == 0 and not result.is_closed
+  }
+
+  claim if succeeds {
+    every at, range in result.ranges {
+      range.start == range.clock == rules.regions[at].opening_price
+    }
+  }
+
+  claim if succeeds {
+    every at, account in result.book.accounts {
+      account.eligibility == rules.bidders[at].eligibility
+        and every held in account.held { held == 0 }
+    }
+  }
 
   rules.validate()
   Auction {
@@ -82,15 +102,19 @@ pub fn Auction.play(edit self, bids: RoundBids) -> RoundReport {
   claim if fails { identical(self, old self) }
   claim @rules == old @rules
   claim if old @is_closed { fails }
-  claim if succeeds { @is_described_by(result) }
+  claim if succeeds {
+    @is_described_by(result) and result.number == old @rounds_played + 1
+  }
+
   claim if succeeds {
     @is_closed == every at, region in @rules.regions { @book.demand[at] <= region.supply }
   }
 
-  // Invalid bids are always refused, and valid ones never are.
+  // Invalid bids are always refused. Valid ones never are, unless prices are about to outgrow an
+  // Int.
   claim if succeeds { (old self).is_valid_round(bids) }
   claim if not old @is_closed and (old self).is_valid_round(bids) {
-    succeeds or fails RoundError.prices_too_high
+    succeeds or (fails RoundError.prices_too_high and not (old self).has_room_to_rise())
   }
 
   // The report's orders are the bids that were handed in, with none lost, changed or made up.
@@ -128,16 +152,23 @@ pub fn Auction.play(edit self, bids: RoundBids) -> RoundReport {
     }
   }
 
-  // A price stays in its range, and reaches the top of it while demand exceeds supply.
+  // A price stays in its range, and reaches the top of it while demand exceeds supply. Otherwise it
+  // stops where the last block left.
   claim if succeeds {
     every at, range in old @ranges {
       range.start <= result.prices[at] <= range.clock
-        and if result.demand[at] > @rules.regions[at].supply { result.prices[at] == range.clock }
+        and if result.demand[at] > @rules.regions[at].supply {
+          result.prices[at] == range.clock
+        } else {
+          is_stopping_price(result.prices[at], at, result.orders, range.start)
+        }
     }
   }
 
   claim if succeeds and not @is_closed {
-    every range in @ranges { range.clock > range.start }
+    every range in @ranges {
+      range.start < range.clock == raised_once(range.start, @rules.increment_percent)
+    }
   }
 
   // Nobody is kept in above the price at which they asked to leave, or let out below it.
@@ -162,13 +193,15 @@ pub fn Auction.play(edit self, bids: RoundBids) -> RoundReport {
   book.apply_activity_rule(@rules.activity_percent)
 
   is_closed = not book.has_excess()
+  proof total_rises_with_prices(@rules, prices, @ranges)
   ranges = if is_closed { prices.map(fixed_at) } else { next_ranges(@rules, prices) }
   self = Auction { rules: @rules, book, ranges, rounds_played: number, is_closed }
   RoundReport { number, draw, orders, demand: @book.demand, prices, accounts: @book.accounts }
 }
 
 spec fn Auction.is_described_by(self, report: RoundReport) -> Bool {
-  report.demand == @book.demand
+  report.number == @rounds_played
+    and report.demand == @book.demand
     and report.accounts == @book.accounts
     and report.prices.size == @ranges.size
     and every at, range in @ranges { range.start == report.prices[at] }
@@ -177,6 +210,12 @@ spec fn Auction.is_described_by(self, report: RoundReport) -> Bool {
 spec fn has_each_once(draw: [Size], bidder_count: Int) -> Bool {
   draw.size == bidder_count
     and every bidder in 0..bidder_count { draw.count(each => each == bidder) == 1 }
+}
+
+// Whether the value of all blocks would fit in an Int at one increment above the clock prices.
+spec fn Auction.has_room_to_rise(self) -> Bool {
+  highest = @ranges.map(range => raised_once(range.clock, @rules.increment_percent))
+  total_for(@rules.regions, highest) <= Int.max_value()
 }
 
 spec fn Auction.is_valid_round(self, bids: RoundBids) -> Bool {
@@ -218,6 +257,15 @@ proof fn keeps_requests(
 
   permutation_map(sorted, collected, order => request_in_order(order, regions))
   prove identical(requests_in(processed, regions), requests_in(sorted, regions))
+}
+
+proof fn total_rises_with_prices(rules: Rules, prices: [Price], ranges: [PriceRange]) {
+  require prices.size == ranges.size, every at, range in ranges { prices[at] <= range.clock }
+  claim total_for(rules.regions, prices.map(price => raised_once(price, rules.increment_percent)))
+    <= total_for(
+      rules.regions,
+      ranges.map(range => raised_once(range.clock, rules.increment_percent)),
+    )
 }
 
 // A fresh draw for each round keeps any bidder from winning every tie.
@@ -272,11 +320,17 @@ fn Auction.collect_orders(self, bids: RoundBids, draw: [Size]) -> List<Order> {
 
 // Every region's clock runs, even without excess demand, since a switch may bring it some.
 fn next_ranges(rules: Rules, prices: [Price]) -> List<PriceRange> {
+  spec clocks = prices.map(start => raised_once(start, rules.increment_percent))
+
+  proved require prices.size == rules.regions.size
+  claim succeeds == (total_for(rules.regions, clocks) <= Int.max_value())
+  claim succeeds or fails RoundError.prices_too_high
   claim if succeeds {
     result.size == prices.size
-      and every at, range in result { range.start == prices[at] < range.clock }
+      and every at, range in result { range.start == prices[at] < range.clock == clocks[at] }
   }
 
+  proof total_covers_each(rules.regions, clocks)
   ranges = prices.map(start => PriceRange {
     start,
     clock: clock_price(start, rules.increment_percent) else fail RoundError.prices_too_high,

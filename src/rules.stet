@@ -51,7 +51,7 @@ pub RulesError is Shown {
 // Refuses names that would be ambiguous, and totals that wouldn't fit in an Int. No demand can
 // exceed the bidders' points, and no request can use more than the regions' points.
 pub fn Rules.validate(self) {
-  claim if succeeds { @has_distinct_names() }
+  claim succeeds == @is_valid()
 
   if first_repeat(@regions.map(region => region.name)) is some(name) {
     fail RulesError.repeated_region(name)
@@ -69,6 +69,13 @@ pub fn Rules.validate(self) {
   if not total_fits(@regions, @regions.map(region => region.opening_price)) {
     fail RulesError.prices_too_high
   }
+}
+
+pub spec fn Rules.is_valid(self) -> Bool {
+  @has_distinct_names()
+    and @bidders.sum(bidder => bidder.eligibility) <= Int.max_value()
+    and total_for(@regions, @regions.map(region => region.points)) <= Int.max_value()
+    and total_for(@regions, @regions.map(region => region.opening_price)) <= Int.max_value()
 }
 
 pub spec fn Rules.has_distinct_names(self) -> Bool {
@@ -91,8 +98,14 @@ fn first_repeat(names: [Name]) -> Text? {
 
 // Whether the total for all blocks fits in an Int, given an amount per block for each region.
 pub fn total_fits(regions: [Region], per_block: [Positive]) -> Bool {
+  proved require per_block.size == regions.size
+  claim result == (total_for(regions, per_block) <= Int.max_value())
+
   var total: i128 = 0
   for at, region in regions {
+    invariant total == total_for(regions[..at], per_block) <= Int.max_value()
+
+    proof total_covers_first(regions, per_block, at + 1)
     total += i128(region.supply) * per_block[at]
     if total > Int.max_value() { return false }
   }
@@ -100,9 +113,34 @@ pub fn total_fits(regions: [Region], per_block: [Positive]) -> Bool {
   true
 }
 
+pub spec fn total_for(regions: [Region], per_block: [Int]) -> Int {
+  range_list(0, regions.size)
+    .sum(at => (regions.get(at)?.supply else 0) * (per_block.get(at) else 0))
+}
+
+proof fn total_covers_first(regions: [Region], per_block: [Int], count: Int) {
+  require 0 <= count <= regions.size, every amount in per_block { amount >= 0 }
+  claim total_for(regions[..count], per_block) <= total_for(regions, per_block)
+
+  prove total_for(regions[..count], per_block)
+    == range_list(0, count).sum(at => (regions.get(at)?.supply else 0) * (per_block.get(at) else 0))
+}
+
+pub proof fn total_covers_each(regions: [Region], per_block: [Int]) {
+  require per_block.size == regions.size, every amount in per_block { amount >= 0 }
+  claim every amount in per_block { amount <= total_for(regions, per_block) }
+}
+
+// A price and one increment, rounded up to a whole unit.
+pub spec fn raised_once(price: Int, increment_percent: Int) -> Int {
+  (price * (100 + increment_percent)).ceil_div(100)
+}
+
 // The highest price of a round that starts at `start`, or none if it doesn't fit in an Int.
 pub fn clock_price(start: Price, increment_percent: Positive) -> Price? {
-  claim if result is some(clock) { clock > start }
+  spec exact = raised_once(start, increment_percent)
+
+  claim if result is some(clock) { start < clock == exact } else { exact > Int.max_value() }
 
   // It's the increment, rounded up to a whole unit.
   claim if result is some(clock) {
