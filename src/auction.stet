@@ -131,6 +131,12 @@ pub fn Auction.play(edit self, bids: RoundBids) -> RoundReport {
     @book.demand[at] >= min((old @book).demand[at], region.supply)
   }
 
+  // No order is held back while it has room for one more block, and the reason that's given is
+  // true.
+  claim if succeeds {
+    every order in result.orders { order.is_explained(@book, old @book) }
+  }
+
   // Eligibility never increases, and it follows the activity rule.
   claim every at, account in @book.accounts {
     account.eligibility <= (old @book).accounts[at].eligibility

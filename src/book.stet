@@ -132,7 +132,30 @@ fn Book.allowance(self, move: Move, limit: Limit) -> Count? {
 
 // The limit that keeps a move from taking even one block, if there is one.
 pub fn Book.obstacle(self, move: Move) -> Limit? {
+  claim result == @first_broken(move, @accounts.get(move.bidder)?.eligibility else 0)
+  claim if not @allows(move, 1) { result is not none }
+
   Limit.all.first_where(limit => @allowance(move, limit) == 0)
+}
+
+// The first limit that would be broken if one block moved, for a bidder with this eligibility.
+pub spec fn Book.first_broken(self, move: Move, eligibility: Int) -> Limit? {
+  if not @supply_allows(move, 1) { return :supply }
+
+  account = try @accounts.get(move.bidder)
+  to = try move.to
+  region = try @regions.get(to)
+  held = (account.held.get(to) else 0) + 1
+  freed = if move.from is some(from) { @regions.get(from)?.points else 0 } else { 0 }
+  if held > region.supply or not is_under(held, region.cap) {
+    :region_cap
+  } else if move.from is none and not is_under(account.blocks + 1, account.cap) {
+    :bidder_cap
+  } else if account.activity + region.points - freed > eligibility {
+    :eligibility
+  } else {
+    none
+  }
 }
 
 // How many of the wanted blocks can move now.

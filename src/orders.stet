@@ -23,7 +23,7 @@ pub spec fn Order.is_priced_in(self, ranges: [PriceRange]) -> Bool {
 }
 
 pub spec fn Order.is_ready(self, ranges: [PriceRange]) -> Bool {
-  @accepted == 0 and @is_priced_in(ranges)
+  @accepted == 0 and @obstacle is none and @is_priced_in(ranges)
 }
 
 // How far along its region's range an order's price lies, as the fraction rise / span.
@@ -99,7 +99,7 @@ pub spec fn Order.is_refused_reduction(self) -> Bool { @move.to is none and @acc
 // Accepts orders until none can move. Each step takes the first order that can, as far as it can,
 // so an order that had to wait goes ahead of later ones as soon as there's room for it.
 pub fn process(edit book: Book, edit orders: List<Order>) {
-  proved require every order in orders { order.accepted == 0 }
+  proved require every order in orders { order.accepted == 0 and order.obstacle is none }
   claim book.has_terms_of(old book)
   claim orders.size == old orders.size
   claim every at, order in orders { order.is_same_bid((old orders)[at]) }
@@ -121,6 +121,7 @@ pub fn process(edit book: Book, edit orders: List<Order>) {
     if order.is_refused_reduction() { not book.supply_allows(order.move, 1) }
   }
 
+  claim every order in orders { order.is_explained(book, book) }
   claim has_no_overtaking(orders)
 
   var queue = Queue.new(orders.size, book.regions.size, book.accounts.size)
@@ -141,6 +142,7 @@ pub fn process(edit book: Book, edit orders: List<Order>) {
     }
 
     invariant has_no_overtaking(orders)
+    invariant every order in orders { order.obstacle is none }
 
     invariant every at, order in orders { order.is_accounted_for(at, queue, book) }
 
@@ -185,6 +187,15 @@ spec fn Order.is_accounted_for(self, at: Int, queue: Queue, book: Book) -> Bool 
       and queue.waits_for_region(at, from)
       and not book.supply_allows(@move, 1))
     or (queue.waits_for_bidder(at, @move.bidder) and not book.account_allows(@move, 1))
+}
+
+// An order is either accepted in full, or names the limit that one more block would break.
+// Eligibility is taken from `before`, since it only shrinks once the round's orders are done.
+pub spec fn Order.is_explained(self, book: Book, before: Book) -> Bool {
+  if @accepted == @blocks { return @obstacle is none }
+
+  account = before.accounts.get(@move.bidder) else return false
+  @obstacle is not none and @obstacle == book.first_broken(@move, account.eligibility)
 }
 
 pub spec fn Order.is_same_bid(self, other: Order) -> Bool {
