@@ -8,8 +8,8 @@ import ./bids {
 }
 import ./book { Account, Book, held_in }
 import ./orders {
-  Order, PriceRange, is_stopping_price, net_change, posted_prices, prices_are_fair, process,
-  sort_by_price,
+  Order, PriceRange, is_sooner, is_stably_sorted, is_stopping_price, net_change, posted_prices,
+  prices_are_fair, process, sort_by_price,
 }
 import ./rules {
   Count, Positive, Price, Region, Rules, clock_price, next_eligibility, raised_once,
@@ -126,6 +126,11 @@ pub fn Auction.play(edit self, bids: RoundBids) -> RoundReport {
     )
   }
 
+  // They're in price order. Ties go by the draw, and then as each bidder listed them.
+  claim if succeeds {
+    is_in_turn(result.orders, (old self).handed_in(bids, result.draw), @rules.regions, old @ranges)
+  }
+
   // A withdrawal never leaves a wanted block unsold.
   claim every at, region in @rules.regions {
     @book.demand[at] >= min((old @book).demand[at], region.supply)
@@ -192,6 +197,7 @@ pub fn Auction.play(edit self, bids: RoundBids) -> RoundReport {
   spec sorted = orders
   process(edit book, edit orders)
   proof keeps_requests(collected, sorted, orders, @rules.regions)
+  proof keeps_turns(collected, sorted, orders, @rules.regions, @ranges)
   prices = posted_prices(book, orders, @ranges)
 
   // A refused reduction leaves no excess demand, and no dearer order has overtaken it.
@@ -249,6 +255,39 @@ spec fn Auction.requests_of(self, bids: RoundBids, bidder: Int) -> [Request] {
 
 spec fn Auction.handed_in(self, bids: RoundBids, draw: [Size]) -> [Request] {
   draw.flat_map(bidder => @requests_of(bids, bidder))
+}
+
+spec fn is_in_turn(
+  orders: [Order],
+  handed_in: [Request],
+  regions: [Region],
+  ranges: [PriceRange],
+) -> Bool {
+  every later in 0..orders.size {
+    every earlier in 0..later {
+      first = orders[earlier]
+      second = orders[later]
+      not is_sooner(second, first, ranges)
+        and (is_sooner(first, second, ranges)
+          or appears_before(
+            handed_in,
+            request_in_order(first, regions),
+            request_in_order(second, regions),
+          ))
+    }
+  }
+}
+
+proof fn keeps_turns(
+  collected: [Order],
+  sorted: [Order],
+  processed: [Order],
+  regions: [Region],
+  ranges: [PriceRange],
+) {
+  require is_stably_sorted(sorted, collected, ranges), processed.size == sorted.size
+  require every at, order in processed { order.is_same_bid(sorted[at]) }
+  claim is_in_turn(processed, requests_in(collected, regions), regions, ranges)
 }
 
 proof fn keeps_requests(

@@ -29,10 +29,10 @@ pub spec fn Order.is_ready(self, ranges: [PriceRange]) -> Bool {
 // How far along its region's range an order's price lies, as the fraction rise / span.
 data Progress { rise: Int, span: Positive }
 
+// sort_by_price's callers prove that the range is there. It's looked up with `get` because a sort
+// is only proved to keep its ties if its comparison can't panic on any input.
 fn Order.progress(self, ranges: [PriceRange]) -> Progress {
-  if @move.from is some(from) and @price is some(price) {
-    range = ranges[from]
-
+  if @move.from is some(from) and @price is some(price) and ranges.get(from) is some(range) {
     // The first round's ranges are a single price.
     return Progress { rise: price - range.start, span: max(range.clock - range.start, 1) }
   }
@@ -48,28 +48,77 @@ fn Order.is_before(self, other: Order, ranges: [PriceRange]) -> Bool {
   @progress(ranges).is_below(other.progress(ranges))
 }
 
+// Whether `a` is less far than `b` along its region's range. An addition is at the very start.
+pub spec fn is_sooner(a: Order, b: Order, ranges: [PriceRange]) -> Bool {
+  rise_of(a, ranges) * span_of(b, ranges) < rise_of(b, ranges) * span_of(a, ranges)
+}
+
+spec fn rise_of(order: Order, ranges: [PriceRange]) -> Int {
+  from = order.move.from else return 0
+  range = ranges.get(from) else return 0
+  (order.price else 0) - range.start
+}
+
+spec fn span_of(order: Order, ranges: [PriceRange]) -> Int {
+  from = order.move.from else return 1
+  range = ranges.get(from) else return 1
+  max(range.clock - range.start, 1)
+}
+
+pub spec fn is_stably_sorted(orders: [Order], unsorted: [Order], ranges: [PriceRange]) -> Bool {
+  every later in 0..orders.size {
+    every earlier in 0..later {
+      may_precede(orders[earlier], orders[later], unsorted, ranges)
+    }
+  }
+}
+
+spec fn may_precede(a: Order, b: Order, unsorted: [Order], ranges: [PriceRange]) -> Bool {
+  not is_sooner(b, a, ranges) and (is_sooner(a, b, ranges) or appears_before(unsorted, a, b))
+}
+
 // Sorts as if all the clocks ran together from their start prices. Ties keep their order.
 pub fn sort_by_price(edit orders: List<Order>, ranges: [PriceRange]) {
   proved require every order in orders { order.is_priced_in(ranges) }
   claim is_permutation(orders, old orders) and is_in_price_order(orders)
+  claim is_stably_sorted(orders, old orders, ranges)
 
+  spec unsorted = orders
   proof is_valid_order(orders, ranges)
   orders.sort_with((a, b) => a.is_before(b, ranges))
-  prove every later in 0..orders.size {
-    every earlier in 0..later { is_no_dearer(orders[earlier], orders[later]) }
-  } by {
-    prove not orders[later].is_before(orders[earlier], ranges)
-    follows_price(orders[earlier], orders[later], ranges)
-  }
+  prove orders.sorted((a, b) => is_sooner(a, b, ranges))
+  prove keeps_ties(orders, unsorted, (a, b) => is_sooner(a, b, ranges))
+  proof follows_from_stable_sort(orders, unsorted, ranges)
 }
 
 proof fn is_valid_order(orders: [Order], ranges: [PriceRange]) {
   require every order in orders { order.is_priced_in(ranges) }
   claim is_strict_weak_order(orders, (a, b) => a.is_before(b, ranges))
+  claim is_strict_weak_order(orders, (a, b) => is_sooner(a, b, ranges))
+  claim every a in orders {
+    every b in orders { a.is_before(b, ranges) == is_sooner(a, b, ranges) }
+  }
+}
+
+proof fn follows_from_stable_sort(orders: [Order], unsorted: [Order], ranges: [PriceRange]) {
+  require every order in orders { order.is_priced_in(ranges) }
+  require orders.sorted((a, b) => is_sooner(a, b, ranges))
+  require keeps_ties(orders, unsorted, (a, b) => is_sooner(a, b, ranges))
+  claim is_in_price_order(orders) and is_stably_sorted(orders, unsorted, ranges)
+
+  prove every later in 0..orders.size {
+    every earlier in 0..later {
+      may_precede(orders[earlier], orders[later], unsorted, ranges)
+        and is_no_dearer(orders[earlier], orders[later])
+    }
+  } by {
+    tied_items_kept_order(orders, unsorted, earlier, later, (a, b) => is_sooner(a, b, ranges))
+    follows_price(orders[earlier], orders[later], ranges)
+  }
 }
 
 proof fn follows_price(a: Order, b: Order, ranges: [PriceRange]) {
-  require a.is_priced_in(ranges), b.is_priced_in(ranges), not b.is_before(a, ranges)
+  require a.is_priced_in(ranges), b.is_priced_in(ranges), not is_sooner(b, a, ranges)
   claim is_no_dearer(a, b)
 }
 
