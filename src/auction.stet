@@ -98,6 +98,8 @@ fn fixed_at(price: Price) -> PriceRange { PriceRange { start: price, clock: pric
 
 // Plays one round. The auction closes if that leaves no region with excess demand.
 pub fn Auction.play(edit self, bids: RoundBids) -> RoundReport {
+  claim terminates
+
   // A refused round changes nothing, so it can be corrected and played again.
   claim if fails { identical(self, old self) }
   claim @rules == old @rules

@@ -149,6 +149,7 @@ pub spec fn Order.is_refused_reduction(self) -> Bool { @move.to is none and @acc
 // so an order that had to wait goes ahead of later ones as soon as there's room for it.
 pub fn process(edit book: Book, edit orders: List<Order>) {
   proved require every order in orders { order.accepted == 0 and order.obstacle is none }
+  claim terminates
   claim book.has_terms_of(old book)
   claim orders.size == old orders.size
   claim every at, order in orders { order.is_same_bid((old orders)[at]) }
@@ -175,6 +176,9 @@ pub fn process(edit book: Book, edit orders: List<Order>) {
 
   var queue = Queue.new(orders.size, book.regions.size, book.accounts.size)
   while queue.pop() is some(next) {
+    // A try either moves a block, or makes no other order due.
+    decreases (orders.sum(order => order.blocks - order.accepted), queue.due_count())
+
     // Only what's held and what's accepted change.
     invariant book.has_terms_of(old book)
       and orders.size == old orders.size
@@ -205,6 +209,8 @@ pub fn process(edit book: Book, edit orders: List<Order>) {
 
 // Accepts as much of the order at this position as there's room for, and makes the rest wait.
 fn Order.advance(edit self, position: Size, edit book: Book, edit queue: Queue) {
+  claim @accepted > old @accepted
+    or (@accepted == old @accepted and queue.due_count() == (old queue).due_count())
   claim @is_accounted_for(position, queue, book)
   claim every other: Order {
     every at: Int {

@@ -26,6 +26,7 @@ pub fn Queue.new(order_count: Size, region_count: Size, bidder_count: Size) -> Q
 // Removes the earliest order that's due.
 pub fn Queue.pop(edit self) -> Size? {
   claim @by_region == old @by_region and @by_bidder == old @by_bidder
+  claim if result is not none { @due_count() == (old self).due_count() - 1 }
   claim every order: Int {
     if (old self).is_due(order) {
       result is some(next) and (order == next or (order > next and @is_due(order)))
@@ -78,6 +79,8 @@ fn push_all(edit due: Heap<Size>, orders: [Size]) {
 spec fn holds(orders: [Size], order: Int) -> Bool {
   any each in orders { each == order }
 }
+
+pub spec fn Queue.due_count(self) -> Int { @due.items().size }
 
 pub spec fn Queue.is_due(self, order: Int) -> Bool { holds(@due.items(), order) }
 
