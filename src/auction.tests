@@ -114,6 +114,18 @@ test "each round has a draw of its own, which owes nothing to the one before" {
   expect pairs.size == 4 and pairs.all((_, times) => 70 <= times <= 130)
 }
 
+test "each of many bidders is as likely to draw any place" {
+  bidders = List.filled_by(6, at => Bidder { name: "bidder {at}", eligibility: 1 })
+  var places = Map<(Size, Size), Int>()
+  for seed in 0..1200 {
+    var auction = Auction.new(Rules { ..small_rules(), bidders, seed })
+    for place, bidder in auction.play(Map()).draw { places.increment((place, bidder)) }
+  }
+
+  // Each bidder should have each place about 200 times.
+  expect places.size == 36 and places.all((_, times) => 150 <= times <= 250)
+}
+
 test "a tie goes by its own round's draw, so nobody wins it in every round" {
   var auction = contested(), leavers = Set<Size>()
   for _ in 0..20 {
