@@ -1,0 +1,117 @@
+// Plays auctions whose numbers are close to the largest Int. The claims only cover calls that
+// return, and the model's numbers are small, so neither would notice an overflow.
+import random
+import ./auction { Auction, RoundBids, RoundError }
+import ./bids { Bid }
+import ./helpers { add, reduce, switch }
+import ./report { ending_text, round_text }
+import ./rules { Bidder, Positive, Region, Rules }
+
+const quintillion = 1_000_000_000_000_000_000
+
+test "the largest points and prices are ordered, shrunk and billed exactly" {
+  var auction = Auction.new(Rules {
+    regions: [
+      Region { name: "north", supply: 1, points: quintillion, opening_price: 2 * quintillion },
+      Region { name: "south", supply: 1, points: quintillion, opening_price: 4 * quintillion },
+    ],
+    bidders: ["ann", "bo"].map(name => Bidder { name, eligibility: 4 * quintillion }),
+    increment_percent: 50,
+    activity_percent: 80,
+  })
+
+  both: List<Bid> = [add("north", 1), add("south", 1)]
+  first = auction.play(Map.of_pairs([("ann", both), ("bo", both)]))
+  expect first.accounts.all(account => account.eligibility == 5 * quintillion / 2)
+
+  // Ann's price is halfway along north's range, and Bo's is one unit to either side of south's
+  // half.
+  (offset, leader) = each((-1, 1), (1, 0))
+  var bids = RoundBids()
+  bids["ann"] = [reduce("north", 1, 5 * quintillion / 2)]
+  bids["bo"] = [reduce("south", 1, 5 * quintillion + offset)]
+  expect auction.play(bids).orders[0].move.bidder == leader
+  expect auction.outcome()?.winners.map(winner => Int(winner.payment))
+    == [5 * quintillion + offset, 5 * quintillion / 2]
+}
+
+// A number that's small, or else of any size up to the largest Int.
+fn any_size(edit rng: random.Rng) -> Positive {
+  if rng.chance(0.5) { return rng.between(1, 3) }
+  Int.max_value() >> rng.below(if rng.chance(0.3) { 3 } else { 63 })
+}
+
+fn random_rules(edit rng: random.Rng) -> Rules {
+  Rules {
+    regions: List.filled_by(rng.between(1, 3), at => Region {
+      name: "region {at}",
+      supply: any_size(edit rng),
+      points: any_size(edit rng),
+      opening_price: any_size(edit rng),
+      cap: if rng.chance(0.2) { any_size(edit rng) } else { none },
+    }),
+    bidders: List.filled_by(rng.between(2, 4), at => Bidder {
+      name: "bidder {at}",
+      eligibility: Int.max_value() / rng.between(2, 8),
+      cap: if rng.chance(0.2) { any_size(edit rng) } else { none },
+    }),
+    increment_percent: any_size(edit rng),
+    activity_percent: rng.between(1, 100),
+  }
+}
+
+// Switches stay small, since opposite ones may have to take turns a block at a time.
+fn random_bid(edit rng: random.Rng, auction: Auction) -> Bid {
+  regions = auction.rules.regions
+  from = rng.below(regions.size)
+  to = regions[rng.below(regions.size)]
+  price = rng.between(auction.ranges[from].start, auction.ranges[from].clock)
+  match rng.below(4) {
+    0 => add(to.name, to.supply)
+    1 => add(to.name, any_size(edit rng))
+    2 => reduce(regions[from].name, any_size(edit rng), price)
+    else => switch(regions[from].name, to.name, rng.between(1, 3), price)
+  }
+}
+
+// Keeps the random bids that the library doesn't refuse.
+fn random_round(edit rng: random.Rng, auction: Auction) -> RoundBids {
+  var bids = RoundBids.of(auction.rules.bidders, bidder => (bidder.name, []))
+  for bidder in auction.rules.bidders {
+    for _ in 0..rng.below(6) {
+      bids[bidder.name].push(random_bid(edit rng, auction))
+      var trial = copy auction
+      _ = trial.play(bids) catch _ { _ = bids[bidder.name].pop() }
+    }
+  }
+
+  bids
+}
+
+type Ending = rules_refused | prices_too_high | still_open | closed_at_once | closed_later
+
+fn play_out(seed: Int) -> Ending {
+  var rng = random.new(seed)
+  var auction = Auction.new(random_rules(edit rng)) catch _ { return :rules_refused }
+  while auction.rounds_played < 8 and not auction.is_closed {
+    played = auction.play(random_round(edit rng, auction)) catch problem {
+      expect problem == RoundError.prices_too_high
+      return :prices_too_high
+    }
+
+    expect round_text(auction.rules, played).starts_with("Round {auction.rounds_played}\n")
+  }
+
+  expect ending_text(auction).starts_with(if auction.is_closed { "Closed" } else { "Waiting" })
+  if not auction.is_closed { return :still_open }
+  if auction.rounds_played == 1 { :closed_at_once } else { :closed_later }
+}
+
+test "an auction with huge numbers is played or refused, and never overflows" (seed: Int) {
+  _ = play_out(seed)
+}
+
+test "the huge auctions end in every way" {
+  endings = List.filled_by(2000, seed => play_out(seed))
+  expect Ending.all.all(ending => endings.count(it => it == ending) >= 20)
+}
