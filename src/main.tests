@@ -4,6 +4,7 @@ import server/scenarios { CommandResult, run_command, write_file }
 const example_rules: [u8] = embed "../example/rules.json"
 const example_bids: [u8] = embed "../example/bids.json"
 const example_report: [u8] = embed "../example/report.txt"
+const largest = "9223372036854775807"
 
 fn with_example(scene: fn()) {
   scenarios.run(main, autostart: false, () => {
@@ -98,13 +99,68 @@ test "a refused round exits with 1, after the rounds before it" with scenarios {
   })
 }
 
-test "refused rules exit with 1" with scenarios {
+test "each refusal says which round and bidder it's about, and why" with scenarios {
+  (round, message) = each(
+    (`"Oak": []`, "there's no bidder named Oak"),
+    (
+      `"Cedar": [{"type": "add", "region": "Bay", "blocks": 1}]`,
+      "Cedar: there's no region named Bay",
+    ),
+    (
+      `"Cedar": [{"type": "reduce", "region": "Coast", "blocks": 1, "price": 1099}]`,
+      "Cedar: a price in Coast has to be from 1100 to 1210",
+    ),
+    (
+      `"Cedar": [{"type": "switch", "from": "Coast", "to": "Coast", "blocks": 1, "price": 1100}]`,
+      "Cedar: its bids both raise and lower its demand in Coast",
+    ),
+    (
+      `"Cedar": [{"type": "reduce", "region": "Coast", "blocks": 3, "price": 1100}]`,
+      "Cedar: it gives up more in Coast than the 2 that it holds",
+    ),
+    (
+      `"Birch": [{"type": "add", "region": "Hills", "blocks": 2}]`,
+      "Birch: it asks for 5 in all, but its cap is 4",
+    ),
+    (
+      `"Cedar": [{"type": "add", "region": "Hills", "blocks": 2}]`,
+      "Cedar: it asks for 6 points, but its eligibility is 5",
+    ),
+  )
+
   with_example(() => {
-    write_file("rules", example_rules.replace("Birch", "Aster"))
-    expect run_command("rules") == CommandResult {
+    opening = """
+      "Birch": [\{"type": "add", "region": "Coast", "blocks": 3}],
+      "Cedar": [\{"type": "add", "region": "Coast", "blocks": 2}]
+      """
+    refused = run_bids("[\{{opening}}, \{\"Birch\": [], \"Cedar\": []}, \{{round}}]")
+    expect refused.exit_code == 1 and refused.stderr == "clock-auction: round 3: {message}\n"
+    expect refused.stdout.contains("Round 2\n") and not refused.stdout.contains("Round 3\n")
+  })
+}
+
+test "a round is refused if the next prices wouldn't fit" with scenarios {
+  with_example(() => {
+    write_file("rules", example_rules.replace(`percent": 10`, `percent": ` + largest))
+    expect run_command("rules bids") == CommandResult {
       exit_code: 1,
-      stderr: "clock-auction: rules: two bidders are named Aster\n",
+      stderr: "clock-auction: round 1: the next prices of all blocks would add up to more than {largest}\n",
     }
+  })
+}
+
+test "refused rules exit with 1" with scenarios {
+  (text, edited, message) = each(
+    ("Birch", "Aster", "two bidders are named Aster"),
+    ("Hills", "Coast", "two regions are named Coast"),
+    (`"points": 2`, `"points": ` + largest, "the points add up to more than {largest}"),
+    ("1000", largest, "the opening prices of all blocks add up to more than {largest}"),
+  )
+
+  with_example(() => {
+    write_file("rules", example_rules.replace(text, edited))
+    expect run_command("rules")
+      == CommandResult { exit_code: 1, stderr: "clock-auction: rules: {message}\n" }
   })
 }
 
@@ -122,5 +178,44 @@ test "a misspelled cap is refused" with scenarios {
   with_example(() => {
     write_file("rules", example_rules.replace(`"cap"`, `"caps"`))
     expect run_command("rules").exit_code == 2
+  })
+}
+
+test "rules with a field that's missing or out of range can't be read" with scenarios {
+  (text, edited, message) = each(
+    (`"Birch"`, `" "`, "bidders[1].name: can't be blank"),
+    (`"supply": 4, `, "", "regions[0].supply: is needed"),
+    (`"supply": 4`, `"supply": 0`, "regions[0].supply: must be at least 1"),
+    (`"points": 2`, `"points": 0`, "regions[0].points: must be at least 1"),
+    (`"opening_price": 400`, `"opening_price": 0`, "regions[1].opening_price: must be at least 1"),
+    (`, "eligibility": 6`, "", "bidders[2].eligibility: is needed"),
+    (`"cap": 4`, `"cap": -1`, "bidders[1].cap: must be at least 0"),
+    (`"increment_percent": 10`, `"increment_percent": 0`, "increment_percent: must be at least 1"),
+    (`"activity_percent": 80`, `"activity_percent": 0`, "activity_percent: must be 1 to 100"),
+    (`"activity_percent": 80`, `"activity_percent": 101`, "activity_percent: must be 1 to 100"),
+  )
+
+  with_example(() => {
+    write_file("rules", example_rules.replace(text, edited))
+    expect run_command("rules")
+      == CommandResult { exit_code: 2, stderr: "clock-auction: rules: {message}\n" }
+  })
+}
+
+test "a bid with a field that's missing or out of range can't be read" with scenarios {
+  (bid, message) = each(
+    (`{"type": "add", "region": "Coast"}`, "blocks: is needed"),
+    (`{"type": "add", "region": "Coast", "blocks": 0}`, "blocks: must be at least 1"),
+    (
+      `{"type": "add", "region": "Coast", "blocks": 1, "price": 1000}`,
+      "price: line 1: the name at column 61 isn't allowed here",
+    ),
+    (`{"type": "reduce", "region": "Coast", "blocks": 1}`, "price: is needed"),
+    (`{"type": "switch", "from": "Coast", "to": "Hills", "blocks": 1}`, "price: is needed"),
+  )
+
+  with_example(() => {
+    expect run_bids("[\{\"Aster\": [{bid}]}]")
+      == CommandResult { exit_code: 2, stderr: "clock-auction: bids: [0].Aster[0].{message}\n" }
   })
 }
