@@ -166,7 +166,11 @@ test "refused rules exit with 1" with scenarios {
 
 test "a file that can't be read exits with 2, and says where" with scenarios {
   with_example(() => {
-    expect run_command("missing").exit_code == 2
+    expect run_command("missing") == CommandResult {
+      exit_code: 2,
+      stderr: "clock-auction: \"missing\": no such file or folder\n",
+    }
+
     expect run_bids(`[{"Aster": [], "Aster": []}]`)
       == CommandResult { exit_code: 2, stderr: "clock-auction: bids: [0].Aster: appears twice\n" }
     expect run_bids(`[{"Aster": [{"type": "add", "region": "Coast", "blocks": 1.5}]}]`).stderr
@@ -217,5 +221,20 @@ test "a bid with a field that's missing or out of range can't be read" with scen
   with_example(() => {
     expect run_bids("[\{\"Aster\": [{bid}]}]")
       == CommandResult { exit_code: 2, stderr: "clock-auction: bids: [0].Aster[0].{message}\n" }
+  })
+}
+
+test "a name can't send control characters to the terminal" with scenarios {
+  with_example(() => {
+    hostile = `A\u001b[2J\nB`
+    expect run_bids("[\{\"{hostile}\": []}]").stderr
+      == `clock-auction: round 1: there's no bidder named A\x1b[2J\x0aB` + "\n"
+
+    name = each("Aster", "Coast")
+    write_file("rules", example_rules.replace(name, hostile))
+    write_file("bids", example_bids.replace(name, hostile))
+    played = run_command("rules bids")
+    expect played.exit_code == 0 and not played.stdout.bytes.has(0x1b)
+    expect played.stdout.count("\n") == example_report.utf8_lossy().count("\n")
   })
 }

@@ -1,0 +1,12 @@
+#!/bin/sh
+# A report that couldn't be written has to end with exit code 3, and say so.
+if [ ! -w /dev/full ]; then
+  echo "there's no device that's always full" > "$SKIP_FILE"
+  exit 0
+fi
+
+echo '{"regions": [], "bidders": [], "increment_percent": 10, "activity_percent": 80}' > rules.json
+"$PROGRAM" rules.json > /dev/full 2> errors
+code=$?
+cat errors
+[ "$code" -eq 3 ] && grep -q '^clock-auction: the output is incomplete: ' errors
