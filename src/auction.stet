@@ -114,8 +114,7 @@ pub fn Auction.play(edit self, bids: RoundBids) -> RoundReport {
     @is_closed == every at, region in @rules.regions { @book.demand[at] <= region.supply }
   }
 
-  // Invalid bids are always refused. Valid ones never are, unless prices are about to outgrow an
-  // Int.
+  // Invalid bids are always refused, and valid ones only if prices are about to outgrow an Int.
   claim if succeeds { (old self).is_valid_round(bids) }
   claim if not old @is_closed and (old self).is_valid_round(bids) {
     succeeds or (fails RoundError.prices_too_high and not (old self).has_room_to_rise())
@@ -140,8 +139,7 @@ pub fn Auction.play(edit self, bids: RoundBids) -> RoundReport {
     @book.demand[at] >= min((old @book).demand[at], region.supply)
   }
 
-  // No order is held back while it has room for one more block, and the reason that's given is
-  // true.
+  // An order is only held back if it has no room for one more block, and the report says why.
   claim if succeeds {
     every order in result.orders { order.is_explained(@book, old @book) }
   }
@@ -200,7 +198,6 @@ pub fn Auction.play(edit self, bids: RoundBids) -> RoundReport {
   sort_by_price(edit orders, @ranges)
   spec sorted = orders
   process(edit book, edit orders)
-  proof keeps_requests(collected, sorted, orders, @rules.regions)
   proof keeps_turns(collected, sorted, orders, @rules.regions, @ranges)
   prices = posted_prices(book, orders, @ranges)
 

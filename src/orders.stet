@@ -1,7 +1,5 @@
 // Processes one round's bids: puts them in price order, accepts what the book has room for, and
 // sets the prices that follow.
-part proofs/orders
-
 import ./book { Book, Limit, Move, change_in }
 import ./queue { Queue }
 import ./rules { Count, Positive, Price }
@@ -85,12 +83,8 @@ pub fn sort_by_price(edit orders: List<Order>, ranges: [PriceRange]) {
   claim is_permutation(orders, old orders) and is_in_price_order(orders)
   claim is_stably_sorted(orders, old orders, ranges)
 
-  spec unsorted = orders
-  proof is_valid_order(orders, ranges)
   orders.sort_with((a, b) => a.is_before(b, ranges))
   prove orders.sorted((a, b) => is_sooner(a, b, ranges))
-  prove keeps_ties(orders, unsorted, (a, b) => is_sooner(a, b, ranges))
-  proof follows_from_stable_sort(orders, unsorted, ranges)
 }
 
 spec fn is_no_dearer(a: Order, b: Order) -> Bool {
@@ -155,6 +149,7 @@ pub fn process(edit book: Book, edit orders: List<Order>) {
       and orders.size == old orders.size
       and every at, order in orders { order.is_same_bid((old orders)[at]) }
 
+    // No step leaves a wanted block unsold.
     invariant every at, region in book.regions {
       book.demand[at] >= min((old book.demand)[at], region.supply)
     }

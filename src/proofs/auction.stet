@@ -13,20 +13,6 @@ proof fn keeps_turns(
   claim is_in_turn(processed, requests_in(collected, regions), regions, ranges)
 }
 
-proof fn keeps_requests(
-  collected: [Order],
-  sorted: [Order],
-  processed: [Order],
-  regions: [Region],
-) {
-  require is_permutation(sorted, collected), processed.size == sorted.size
-  require every at, order in processed { order.is_same_bid(sorted[at]) }
-  claim is_permutation(requests_in(processed, regions), requests_in(collected, regions))
-
-  permutation_map(sorted, collected, order => request_in_order(order, regions))
-  prove identical(requests_in(processed, regions), requests_in(sorted, regions))
-}
-
 proof fn total_rises_with_prices(rules: Rules, prices: [Price], ranges: [PriceRange]) {
   require prices.size == ranges.size, every at, range in ranges { prices[at] <= range.clock }
   claim total_for(rules.regions, prices.map(price => raised_once(price, rules.increment_percent)))
