@@ -33,8 +33,8 @@ SPEC.md is silent on these. Each has the answer that the program gives today.
 - They're also invalid if accepting them all would put the bidder over a cap or its eligibility, or
   over a region's whole supply.
 - A bidder may make several bids in one region, such as reductions at two prices.
-- Ties between bidders go by a draw, made afresh each round from the seed. A bidder's own ties go
-  in the order that it listed them. The order of the bidders within a round doesn't matter.
+- The draw that breaks ties between bidders is made afresh each round from the seed, and the bids
+  have no say in it. The order of the bidders within a round doesn't matter.
 - The part of a bid that isn't accepted lapses at the end of its round. A bidder that still wants
   to leave has to say so again.
 - "Held back by" names what stops one more block once the round's bids are processed, before any

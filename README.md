@@ -102,27 +102,46 @@ fn main() {
 
 ## What's proved, and what's tested
 
-**Proved,** for every round that the library finishes:
+**Proved** of the library, for every call that doesn't hit a run-time check (see below):
 
+- An auction opens with nothing held, at the rules' prices and eligibility. Rules are refused just
+  when a name repeats or a total is too large.
+- A round with invalid bids, as NOTES.md defines them, is refused. A valid round of an open auction
+  is accepted, unless the value of all blocks at one increment above the clock prices would exceed
+  2^63 - 1. A refused round changes nothing.
+- A round's report has one order for each bid that was handed in, with that bid's bidder, regions,
+  size and price. Its only other orders give up a silent bidder's blocks at the start prices.
+- The orders are in price order across all regions. Ties go by the report's draw, which has each
+  bidder once, and then as the bidder listed them. This doesn't tell two identical bids apart.
+- Holdings change by just what the report accepts, which is at most what each order asks. A switch
+  removes and adds the same whole number of blocks.
 - A region's demand never falls below its supply, and never falls at all while it's at or below it.
-- Eligibility never increases. It shrinks just when a bidder's activity is under the required share.
 - Holdings never exceed a region's cap, a bidder's cap or its eligibility.
-- Holdings change by just what the round's report accepts, which is at most what each of its orders
-  asks. A switch removes and adds the same whole number of blocks.
-- Processing doesn't stop while any order has room for one more block.
-- A price never falls, and reaches the clock price while demand exceeds supply. It ends the round
-  no higher than a refused reduction's price, and no lower than any price at which a block left.
-- The auction closes just when no region has excess demand. Each block is then sold once or unsold,
-  and each winner pays the final prices for the blocks that it holds.
-- A refused round changes nothing.
+- Eligibility never increases. It shrinks just when a bidder's activity is under the required share.
+- Every round finishes, and by then no order has room for one more block. Each order that's held
+  back names the limit that one more block would break.
+- No block leaves a region while an earlier reduction there is still waiting.
+- A price reaches the clock price while demand exceeds supply. Otherwise it's the highest price at
+  which a block left, or the start price if none did. So it never falls, and it ends the round no
+  higher than a refused reduction's price. The next clock price is one increment higher.
+- The auction closes just when no region has excess demand. Each block is then sold once or unsold.
+  Each bidder with a block is listed as a winner just once, and pays the final prices for the blocks
+  that it holds. Nobody else is listed.
 
-**Only tested:** which bids are refused, and that the others (and a bidder's silence) become the
-right orders; the order of bids across regions, the draw, and a switch's place in the queue; the
-reason given for holding a bid back; that a round finishes; and the command's input and output.
-Random auctions are compared, round by round, with a plain model.
+**Only tested:**
 
-**Checked at run time:** that no holding goes below zero and no sum overflows. The checks on the
-rules and the bids are meant to refuse such input first.
+- That the draw is fair, and made afresh each round from the seed.
+- That a waiting switch or addition goes ahead of later bids, and so which of two bids gets room
+  that only one can have.
+- Which reason is given for refusing rules or a round.
+- All of the command: reading its files, the words and numbers that it prints, and its exit codes.
+- How long a round takes.
+
+Random auctions are compared with a plain model, round by round and order by order.
+
+**Checked at run time:** that no holding goes below zero, no sum overflows and no position is out of
+range. The checks on the rules and the bids are meant to refuse such input first. That's only
+tested, by random auctions with small numbers and with numbers up to 2^63 - 1.
 
 An auction with 400 regions, 60 bidders and 42 rounds takes under a second, and one with 8,000
 regions and 80 bidders about 6 s and 500 MB. Opposite switches may have to take turns a block at a

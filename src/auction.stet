@@ -10,8 +10,8 @@ import ./bids {
 }
 import ./book { Account, Book, held_in }
 import ./orders {
-  Order, PriceRange, is_sooner, is_stably_sorted, is_stopping_price, net_change, posted_prices,
-  prices_are_fair, process, sort_by_price,
+  Order, PriceRange, has_no_overtaking, is_sooner, is_stably_sorted, is_stopping_price, net_change,
+  posted_prices, prices_are_fair, process, sort_by_price,
 }
 import ./rules {
   Count, Positive, Price, Region, Rules, clock_price, next_eligibility, raised_once,
@@ -143,6 +143,9 @@ pub fn Auction.play(edit self, bids: RoundBids) -> RoundReport {
   claim if succeeds {
     every order in result.orders { order.is_explained(@book, old @book) }
   }
+
+  // Nobody jumps the queue to leave a region.
+  claim if succeeds { has_no_overtaking(result.orders) }
 
   // Eligibility never increases, and it follows the activity rule.
   claim every at, account in @book.accounts {
