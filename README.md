@@ -115,7 +115,8 @@ fn main() {
   bidder once, and then as the bidder listed them. This doesn't tell two identical bids apart.
 - Holdings change by just what the report accepts, which is at most what each order asks. A switch
   removes and adds the same whole number of blocks.
-- A region's demand never falls below its supply, and never falls at all while it's at or below it.
+- A region that any block leaves, by a reduction or a switch, ends the round with demand at least
+  equal to its supply. No other region's demand falls.
 - Holdings never exceed a region's cap, a bidder's cap or its eligibility.
 - Eligibility never increases. It shrinks just when a bidder's activity is under the required share.
 - Every round finishes, and by then no order has room for one more block. Each order that's held

@@ -139,6 +139,10 @@ pub fn Auction.play(edit self, bids: RoundBids) -> RoundReport {
     @book.demand[at] >= min((old @book).demand[at], region.supply)
   }
 
+  claim if succeeds {
+    every order in result.orders { order.leaves_none_unsold(@book) }
+  }
+
   // An order is only held back if it has no room for one more block, and the report says why.
   claim if succeeds {
     every order in result.orders { order.is_explained(@book, old @book) }

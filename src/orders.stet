@@ -107,6 +107,13 @@ pub spec fn net_change(orders: [Order], bidder: Int, region: Int) -> Int {
   })
 }
 
+// If any of this order's blocks left a region, there's still demand for every block there.
+pub spec fn Order.leaves_none_unsold(self, book: Book) -> Bool {
+  from = @move.from else return true
+  region = book.regions.get(from) else return @accepted == 0
+  @accepted == 0 or (book.demand.get(from) else 0) >= region.supply
+}
+
 // A reduction is an order that adds nothing, so only the supply can stop it.
 pub spec fn Order.is_refused_reduction(self) -> Bool { @move.to is none and @accepted < @blocks }
 
@@ -122,6 +129,7 @@ pub fn process(edit book: Book, edit orders: List<Order>) {
     book.demand[at] >= min((old book.demand)[at], region.supply)
   }
 
+  claim every order in orders { order.leaves_none_unsold(book) }
   claim every bidder, account in book.accounts {
     every at, held in account.held {
       held == (old book.accounts)[bidder].held[at] + net_change(orders, bidder, at)
@@ -154,6 +162,7 @@ pub fn process(edit book: Book, edit orders: List<Order>) {
       book.demand[at] >= min((old book.demand)[at], region.supply)
     }
 
+    invariant every order in orders { order.leaves_none_unsold(book) }
     invariant every bidder, account in book.accounts {
       every at, held in account.held {
         held == (old book.accounts)[bidder].held[at] + net_change(orders, bidder, at)
