@@ -12,3 +12,13 @@ sed -n 's#.*Console.print.*  // ##p' src/main.stet > expected
 [ -s expected ]
 stet run src/main.stet > printed
 diff expected printed
+
+# A user has to be able to name all that the library takes, returns or fails with.
+cat > src/names.stet <<'END'
+import radio/auction { Auction, Outcome, RoundBids, RoundError, RoundReport, Winner }
+import radio/auction/bids { Addition, Bid, BidError, Reduction, Switch }
+import radio/auction/book { Account, Book, Limit, Move }
+import radio/auction/orders { Order, PriceRange }
+import radio/auction/rules { Bidder, Count, Name, Percent, Positive, Price, Region, Rules, RulesError }
+END
+stet check src/names.stet
