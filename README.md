@@ -70,12 +70,13 @@ that's left out asks to drop everything at the start prices.
 
 Begin at [src/auction.stet](src/auction.stet). The library does no input or output, and an `Auction`
 is a plain value, so you can copy one to try a round two ways. Reports list regions and bidders in
-the order of the rules. This example runs from a file in src/.
+the order of the rules. To use it in a project of your own, run `stet add DIR/src radio/auction`
+there, where DIR is this folder.
 
 ```stet
-import ./auction { Auction, RoundBids }
-import ./bids { Addition, Reduction }
-import ./rules { Bidder, Region, Rules }
+import radio/auction { Auction, RoundBids }
+import radio/auction/bids { Addition, Reduction }
+import radio/auction/rules { Bidder, Region, Rules }
 
 fn main() {
   var auction = Auction.new(Rules {

@@ -1,6 +1,8 @@
 // A clock auction, from its opening prices to its close. This is the library's front door.
 //
 // Lists of regions and of bidders are always in the order that the rules give them.
+pub module
+
 part proofs/auction
 
 import random
@@ -14,7 +16,7 @@ import ./orders {
   posted_prices, prices_are_fair, process, sort_by_price,
 }
 import ./rules {
-  Count, Positive, Price, Region, Rules, clock_price, next_eligibility, raised_once,
+  Count, Positive, Price, Region, Rules, RulesError, clock_price, next_eligibility, raised_once,
   total_covers_each, total_fits, total_for,
 }
 
@@ -69,7 +71,7 @@ pub RoundError is Shown {
 }
 
 // Opens an auction. The first round is at the opening prices.
-pub fn Auction.new(take rules: Rules) -> Auction {
+pub fn Auction.new(take rules: Rules) -> Auction fails RulesError {
   claim succeeds == rules.is_valid()
   claim if succeeds {
     result.rules == rules and result.rounds_played == 0 and not result.is_closed
@@ -99,7 +101,7 @@ pub fn Auction.new(take rules: Rules) -> Auction {
 fn fixed_at(price: Price) -> PriceRange { PriceRange { start: price, clock: price } }
 
 // Plays one round. The auction closes if that leaves no region with excess demand.
-pub fn Auction.play(edit self, bids: RoundBids) -> RoundReport {
+pub fn Auction.play(edit self, bids: RoundBids) -> RoundReport fails RoundError {
   claim terminates
 
   // A refused round changes nothing, so it can be corrected and played again.

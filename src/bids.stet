@@ -1,4 +1,6 @@
 // What a bidder hands in for a round, and the checks that turn it into orders.
+pub module
+
 part requests, proofs/bids
 
 import json { Json }
@@ -47,10 +49,10 @@ pub BidError is Shown {
 }
 
 // What's on offer in a round.
-pub data Offer { regions: [Region], ranges: [PriceRange], positions: read Map<Text, Size> }
+internal data Offer { regions: [Region], ranges: [PriceRange], positions: read Map<Text, Size> }
 
 // Whether each region has a range and a name of its own, by which `positions` finds it.
-pub spec fn Offer.is_indexed(self) -> Bool {
+internal spec fn Offer.is_indexed(self) -> Bool {
   @ranges.size == @regions.size
     and @regions.all_distinct(region => region.name)
     and (every name, at in @positions { at < @regions.size and @regions[at].name == name })
@@ -59,7 +61,7 @@ pub spec fn Offer.is_indexed(self) -> Bool {
 
 // Checks a bidder's bids, and returns an order for each. They have to make sense together: if all
 // were accepted in full, the bidder would be within its caps and its eligibility.
-pub fn to_orders(bids: [Bid], bidder: Size, account: Account, offer: Offer) -> List<Order> {
+internal fn to_orders(bids: [Bid], bidder: Size, account: Account, offer: Offer) -> List<Order> {
   spec requests = bids.map(bid => request_in_bid(bid, bidder))
 
   proved require offer.is_indexed()
@@ -110,7 +112,7 @@ pub fn to_orders(bids: [Bid], bidder: Size, account: Account, offer: Offer) -> L
 }
 
 // The orders of a bidder that handed in nothing: it leaves every region at the start price.
-pub fn exit_orders(bidder: Size, account: Account, offer: Offer) -> List<Order> {
+internal fn exit_orders(bidder: Size, account: Account, offer: Offer) -> List<Order> {
   claim requests_in(result, offer.regions)
     == requests_in_silence(bidder, account.held, offer.regions, offer.ranges)
   claim every order in result { order.is_ready(offer.ranges) }

@@ -1,5 +1,7 @@
 // Who holds which blocks. Every change of demand or eligibility goes through this module, which
 // knows nothing of prices. Regions and bidders are numbered by their position in the rules.
+pub module
+
 import ./rules { Bidder, Count, Percent, Region, next_eligibility }
 
 pub data Account {
@@ -69,7 +71,7 @@ pub spec fn change_in(region: Int, move: Move, blocks: Int) -> Int {
 // What can stop a move.
 pub type Limit = supply | region_cap | bidder_cap | eligibility
 
-pub fn Book.new(take regions: List<Region>, bidders: [Bidder]) -> Book {
+internal fn Book.new(take regions: List<Region>, bidders: [Bidder]) -> Book {
   claim result.regions == regions and result.accounts.size == bidders.size
   claim every total in result.demand { total == 0 }
   claim every at, bidder in bidders {
@@ -89,14 +91,16 @@ pub fn Book.new(take regions: List<Region>, bidders: [Bidder]) -> Book {
 }
 
 // The most blocks that one bidder may hold in a region.
-pub fn holding_limit(region: Region) -> Count { min(region.supply, region.cap else region.supply) }
+internal fn holding_limit(region: Region) -> Count {
+  min(region.supply, region.cap else region.supply)
+}
 
 // How far demand exceeds supply in a region.
-pub fn Book.excess(self, region: Size) -> Count {
+internal fn Book.excess(self, region: Size) -> Count {
   max(@demand[region] - @regions[region].supply, 0)
 }
 
-pub fn Book.has_excess(self) -> Bool {
+internal fn Book.has_excess(self) -> Bool {
   claim result == any at, region in @regions { @demand[at] > region.supply }
 
   for at in 0..@regions.size {
@@ -131,7 +135,7 @@ fn Book.allowance(self, move: Move, limit: Limit) -> Count? {
 }
 
 // The limit that keeps a move from taking even one block, if there is one.
-pub fn Book.obstacle(self, move: Move) -> Limit? {
+internal fn Book.obstacle(self, move: Move) -> Limit? {
   claim result == @first_broken(move, @accounts.get(move.bidder)?.eligibility else 0)
   claim if not @allows(move, 1) { result is not none }
 
@@ -159,7 +163,7 @@ pub spec fn Book.first_broken(self, move: Move, eligibility: Int) -> Limit? {
 }
 
 // How many of the wanted blocks can move now.
-pub fn Book.room(self, move: Move, wanted: Count) -> Count {
+internal fn Book.room(self, move: Move, wanted: Count) -> Count {
   claim result <= wanted
   claim result == 0 or @allows(move, result)
   claim result == wanted or not @allows(move, result + 1)
@@ -202,7 +206,7 @@ pub spec fn Book.account_allows(self, move: Move, blocks: Int) -> Bool {
 }
 
 // Moves blocks. The bidder has to hold those that leave a region.
-pub fn Book.apply(edit self, move: Move, blocks: Count) {
+internal fn Book.apply(edit self, move: Move, blocks: Count) {
   proved require @allows(move, blocks)
   claim @has_terms_of(old self)
   claim every bidder, account in @accounts {
@@ -255,7 +259,7 @@ pub spec fn Book.has_terms_of(self, other: Book) -> Bool {
 }
 
 // Shrinks the eligibility of each bidder that uses too little of it.
-pub fn Book.apply_activity_rule(edit self, activity_percent: Percent) {
+internal fn Book.apply_activity_rule(edit self, activity_percent: Percent) {
   claim @regions == old @regions and @demand == old @demand and @accounts.size == old @accounts.size
   claim every at, before in old @accounts {
     eligibility = next_eligibility(before.eligibility, before.activity, activity_percent)

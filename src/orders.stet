@@ -1,5 +1,7 @@
 // Processes one round's bids: puts them in price order, accepts what the book has room for, and
 // sets the prices that follow.
+pub module
+
 import ./book { Book, Limit, Move, change_in }
 import ./queue { Queue }
 import ./rules { Count, Positive, Price }
@@ -78,7 +80,7 @@ spec fn may_precede(a: Order, b: Order, unsorted: [Order], ranges: [PriceRange])
 }
 
 // Sorts as if all the clocks ran together from their start prices. Ties keep their order.
-pub fn sort_by_price(edit orders: List<Order>, ranges: [PriceRange]) {
+internal fn sort_by_price(edit orders: List<Order>, ranges: [PriceRange]) {
   proved require every order in orders { order.is_priced_in(ranges) }
   claim is_permutation(orders, old orders) and is_in_price_order(orders)
   claim is_stably_sorted(orders, old orders, ranges)
@@ -119,7 +121,7 @@ pub spec fn Order.is_refused_reduction(self) -> Bool { @move.to is none and @acc
 
 // Accepts orders until none can move. Each step takes the first order that can, as far as it can,
 // so an order that had to wait goes ahead of later ones as soon as there's room for it.
-pub fn process(edit book: Book, edit orders: List<Order>) {
+internal fn process(edit book: Book, edit orders: List<Order>) {
   proved require every order in orders { order.accepted == 0 and order.obstacle is none }
   claim terminates
   claim book.has_terms_of(old book)
@@ -249,7 +251,7 @@ pub spec fn has_no_overtaking(orders: [Order]) -> Bool {
 
 // Each region's price after processing. It's the clock price if demand still exceeds supply.
 // Otherwise the clock stopped at the last departure, or never left the start if there was none.
-pub fn posted_prices(book: Book, orders: [Order], ranges: [PriceRange]) -> List<Price> {
+internal fn posted_prices(book: Book, orders: [Order], ranges: [PriceRange]) -> List<Price> {
   proved require ranges.size == book.regions.size
   proved require every order in orders { order.is_priced_in(ranges) }
   claim result.size == ranges.size

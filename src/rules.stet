@@ -1,4 +1,6 @@
 // The terms of an auction, which are fixed before it opens.
+pub module
+
 import json { Json }
 
 pub type Count = Int where it >= 0
@@ -50,7 +52,7 @@ pub RulesError is Shown {
 
 // Refuses names that would be ambiguous, and totals that wouldn't fit in an Int. No demand can
 // exceed the bidders' points, and no request can use more than the regions' points.
-pub fn Rules.validate(self) {
+pub fn Rules.validate(self) fails RulesError {
   claim succeeds == @is_valid()
 
   if first_repeat(@regions.map(region => region.name)) is some(name) {
@@ -97,7 +99,7 @@ fn first_repeat(names: [Name]) -> Text? {
 }
 
 // Whether the total for all blocks fits in an Int, given an amount per block for each region.
-pub fn total_fits(regions: [Region], per_block: [Positive]) -> Bool {
+internal fn total_fits(regions: [Region], per_block: [Positive]) -> Bool {
   proved require per_block.size == regions.size
   claim result == (total_for(regions, per_block) <= Int.max_value())
 
@@ -137,7 +139,7 @@ pub spec fn raised_once(price: Int, increment_percent: Int) -> Int {
 }
 
 // The highest price of a round that starts at `start`, or none if it doesn't fit in an Int.
-pub fn clock_price(start: Price, increment_percent: Positive) -> Price? {
+internal fn clock_price(start: Price, increment_percent: Positive) -> Price? {
   spec exact = raised_once(start, increment_percent)
 
   claim if result is some(clock) { start < clock == exact } else { exact > Int.max_value() }
@@ -152,7 +154,11 @@ pub fn clock_price(start: Price, increment_percent: Positive) -> Price? {
 }
 
 // The eligibility that's left to a bidder whose accepted demand uses `activity` points.
-pub fn next_eligibility(eligibility: Count, activity: Count, activity_percent: Percent) -> Count {
+internal fn next_eligibility(
+  eligibility: Count,
+  activity: Count,
+  activity_percent: Percent,
+) -> Count {
   spec is_active = activity * 100 >= eligibility * activity_percent
 
   claim if is_active { result == eligibility } else { result < eligibility }

@@ -6,8 +6,7 @@ stet new user tool empty
 cd user
 stet add "$project/src" radio/auction
 
-sed -n '/^```stet$/,/^```$/p' "$project/README.md" | grep -v '^```' \
-  | sed 's#^import \./auction#import radio/auction#; s#^import \./#import radio/auction/#' > src/main.stet
+sed -n '/^```stet$/,/^```$/p' "$project/README.md" | grep -v '^```' > src/main.stet
 sed -n 's#.*Console.print.*  // ##p' src/main.stet > expected
 [ -s expected ]
 stet run src/main.stet > printed
