@@ -28,7 +28,14 @@ fn read_json<T: Json + Owned>(file: cli.File) -> T {
   }
 }
 
-fn run(options: Options) {
+fn run() {
+  // The help is written here, so that losing it has the same exit code as losing a report.
+  options = cli.read<Options>("clock-auction", prints_help: false) catch e {
+    if e.reason is not :help { fail e }
+    for line in e.help { io.write_stdout("{line}\n") }
+    return
+  }
+
   rules = read_json<Rules>(options.rules)
   rounds = if options.bids is some(file) { read_json<List<RoundBids>>(file) } else { [] }
   var auction = Auction.new(rules) catch e { fail Failure.refused("{options.rules}: {e}") }
@@ -45,9 +52,9 @@ fn report_error(exit_code: u8, message: Str) -> u8 {
 }
 
 fn main() -> u8 {
-  options = cli.read<Options>("clock-auction") catch e { return cli.report(e) }
-  run(options) catch failure {
+  run() catch failure {
     return match failure {
+      cli.Error(e) => cli.report(e)
       Failure(:refused(message)) => report_error(1, message)
       Failure(:unreadable(message)) => report_error(2, message)
       io.Error(e) => report_error(3, "the output is incomplete: {e}")

@@ -178,6 +178,17 @@ test "a file that can't be read exits with 2, and says where" with scenarios {
   })
 }
 
+test "help exits with 0, and a command line that can't be read with 2" with scenarios {
+  with_example(() => {
+    help = run_command("--help")
+    expect help.exit_code == 0 and help.stderr == "" and help.stdout.ends_with("\n  -h, --help\n")
+    expect run_command("") == CommandResult {
+      exit_code: 2,
+      stderr: "clock-auction: too few arguments for RULES [BIDS]: expected at least 1 (see --help)\n",
+    }
+  })
+}
+
 test "a misspelled cap is refused" with scenarios {
   with_example(() => {
     write_file("rules", example_rules.replace(`"cap"`, `"caps"`))
