@@ -1,8 +1,9 @@
 #!/usr/bin/env python3
-# Plays rounds in which many bids wait for room, and it comes a little at a time. Each takes about a
-# second. To retry every waiting bid whenever some room comes would take minutes.
+# Plays rounds in which many bids wait for each kind of room, and it comes a little at a time. Each
+# takes under a second. To retry every waiting bid whenever some room comes would take minutes.
 import json
 import os
+import random
 import subprocess
 
 count, time_limit = 100_000, 30
@@ -33,19 +34,38 @@ def play(name, regions, bidders, rounds):
     assert b"\nClosed after 2 rounds\n" in output and output.endswith(b"\nUnsold   none\n")
 
 
-# Ann leaves half of the regions to Bo, and needs the points from there to enter the others.
-def move_house():
-    old, new = ([f"{side}{at}" for at in range(count)] for side in ("old", "new"))
-    opening = [add(name, 1) for name in old]
+# Ann leaves the old regions to Bo, and needs the room that this frees to enter the new ones.
+def move_house(name, old_points, new_points, **terms):
+    old = [region(f"old{at}", 1, points) for at, points in enumerate(old_points)]
+    new = [region(f"new{at}", 1, points) for at, points in enumerate(new_points)]
+    opening = [add(it["name"], 1) for it in old]
+    moves = [reduce(it["name"], 1) for it in old] + [add(it["name"], 1) for it in new]
     play(
-        "additions wait for points",
-        [region(name, 1) for name in old + new],
-        [{"name": name, "eligibility": count} for name in ("ann", "bo")],
+        name,
+        old + new,
+        [{"name": bidder, "eligibility": sum(old_points), **terms} for bidder in ("ann", "bo")],
+        [{"ann": opening, "bo": opening}, {"ann": moves, "bo": []}],
+    )
+
+
+# Ann leaves north a block at a time, and each block needs one of Bo's to come in from south.
+def swap_places():
+    switch = {"type": "switch", "from": "south", "to": "north", "blocks": 1, "price": 106}
+    play(
+        "reductions wait for demand",
+        [region("north", count), region("south", count)],
+        [{"name": bidder, "eligibility": count} for bidder in ("ann", "bo", "cy")],
         [
-            {"ann": opening, "bo": opening},
-            {"ann": [reduce(name, 1) for name in old] + [add(name, 1) for name in new], "bo": []},
+            {"ann": [add("north", count)], "bo": [add("south", count)], "cy": [add("south", count)]},
+            {"ann": [reduce("north", 1)] * count, "bo": [switch] * count, "cy": []},
         ],
     )
 
 
-move_house()
+ones, rising = [1] * count, list(range(1, count + 1))
+shuffled = random.Random(1).sample(rising, count)
+swap_places()
+move_house("additions wait for the cap", ones, ones, eligibility=2 * count, cap=count)
+move_house("additions wait for points", ones, ones)
+move_house("each needs other points than are freed", rising, shuffled)
+move_house("the first in line need the most", rising, rising[::-1])
