@@ -147,4 +147,4 @@ tested, by random auctions with small numbers and with numbers up to 2^63 - 1.
 
 An auction with 400 regions, 60 bidders and 42 rounds takes under a second, and one with 8,000
 regions and 80 bidders about 6 s and 500 MB. Opposite switches may have to take turns a block at a
-time, which costs about a second for each 30 million blocks moved.
+time, which costs about a second for each 5 million blocks moved.

@@ -2,7 +2,7 @@
 // knows nothing of prices. Regions and bidders are numbered by their position in the rules.
 pub module
 
-import ./rules { Bidder, Count, Percent, Region, next_eligibility }
+import ./rules { Bidder, Count, Percent, Positive, Region, next_eligibility }
 
 pub data Account {
   held: List<Count>,  // Its accepted demand in each region.
@@ -71,6 +71,16 @@ pub spec fn change_in(region: Int, move: Move, blocks: Int) -> Int {
 // What can stop a move.
 pub type Limit = supply | region_cap | bidder_cap | eligibility
 
+// What's left under a limit. Some moves use it up, and others give it back.
+internal type Stock =
+  | excess(region: Size)
+  | region_cap(bidder: Size, region: Size)
+  | bidder_cap(bidder: Size)
+  | points(bidder: Size)
+
+// How much of a stock each block of a move uses up.
+internal data Need { stock: Stock, amount: Positive }
+
 internal fn Book.new(take regions: List<Region>, bidders: [Bidder]) -> Book {
   claim result.regions == regions and result.accounts.size == bidders.size
   claim every total in result.demand { total == 0 }
@@ -117,21 +127,97 @@ fn Book.extra_points(self, move: Move) -> Int {
   taken - freed
 }
 
-// How many blocks one limit lets a move take, or none if the limit doesn't apply to that move.
-fn Book.allowance(self, move: Move, limit: Limit) -> Count? {
+// What a move needs to keep within one limit, or none if the limit doesn't apply to that move.
+internal fn Book.need(self, move: Move, limit: Limit) -> Need? {
   account = @accounts[move.bidder]
   match limit {
-    :supply => @excess(try move.from)
-    :region_cap => {
-      to = try move.to
-      holding_limit(@regions[to]) - account.held[to]
+    :supply => Need { stock: :excess(try move.from), amount: 1 }
+    :region_cap => Need { stock: :region_cap(move.bidder, try move.to), amount: 1 }
+    :bidder_cap => {
+      is_capped = move.from is none and account.cap is not none
+      if is_capped { Need { stock: :bidder_cap(move.bidder), amount: 1 } } else { none }
     }
-    :bidder_cap => if move.from is none { (try account.cap) - account.blocks } else { none }
-    :eligibility => {
-      extra = @extra_points(move)
-      if extra > 0 { (account.eligibility - account.activity) / extra } else { none }
+    :eligibility => Need {
+      stock: :points(move.bidder),
+      amount: try Positive.of(@extra_points(move)),
     }
   }
+}
+
+// How much of a stock is left.
+internal fn Book.spare(self, stock: Stock) -> Count {
+  claim result == @spare_of(stock)
+
+  match stock {
+    :excess(region) => @excess(region)
+    :region_cap(bidder, region) => holding_limit(@regions[region]) - @accounts[bidder].held[region]
+    :bidder_cap(bidder) =>
+      (@accounts[bidder].cap else panic("the bidder has a cap")) - @accounts[bidder].blocks
+    :points(bidder) => @accounts[bidder].eligibility - @accounts[bidder].activity
+  }
+}
+
+internal spec fn Book.spare_of(self, stock: Stock) -> Int {
+  match stock {
+    :excess(at) => max((@demand.get(at) else 0) - (@regions.get(at)?.supply else 0), 0)
+    :region_cap(bidder, at) => {
+      account = @accounts.get(bidder) else return 0
+      region = @regions.get(at) else return 0
+      min(region.supply, region.cap else region.supply) - (account.held.get(at) else 0)
+    }
+    :bidder_cap(bidder) => {
+      account = @accounts.get(bidder) else return 0
+      cap = account.cap else return 0
+      cap - account.blocks
+    }
+    :points(bidder) => {
+      account = @accounts.get(bidder) else return 0
+      account.eligibility - account.activity
+    }
+  }
+}
+
+internal spec fn Book.meets(self, need: Need) -> Bool { need.amount <= @spare_of(need.stock) }
+
+// Whether a move can only take a block while this need is met.
+internal spec fn Book.is_need_of(self, move: Move, need: Need) -> Bool {
+  match need.stock {
+    :excess(region) => move.from == region and need.amount == 1
+    :region_cap(bidder, region) => move.bidder == bidder and move.to == region and need.amount == 1
+    :bidder_cap(bidder) => move.bidder == bidder
+      and move.from is none
+      and need.amount == 1
+      and @accounts.get(bidder) is some(account)
+      and account.cap is not none
+    :points(bidder) => {
+      to = move.to else return false
+      freed = if move.from is some(from) { @regions.get(from)?.points else 0 } else { 0 }
+      move.bidder == bidder and need.amount == (@regions.get(to)?.points else 0) - freed
+    }
+  }
+}
+
+// Whether a move can change how much of a stock is left.
+internal spec fn Move.touches(self, stock: Stock) -> Bool {
+  match stock {
+    :excess(region) => @from == region or @to == region
+    :region_cap(bidder, region) => @bidder == bidder and (@from == region or @to == region)
+    :bidder_cap(bidder) | :points(bidder) => @bidder == bidder
+  }
+}
+
+// How many blocks one limit lets a move take, or none if the limit doesn't apply to that move.
+fn Book.allowance(self, move: Move, limit: Limit) -> Count? {
+  need = try @need(move, limit)
+  @spare(need.stock) / need.amount
+}
+
+// What a move that can't take another block is short of.
+internal fn Book.shortage(self, move: Move) -> Need {
+  claim @is_need_of(move, result) and not @meets(result)
+
+  limit = @obstacle(move) else panic("the move has no room")
+  @need(move, limit) else panic("a limit only stops a move that it applies to")
 }
 
 // The limit that keeps a move from taking even one block, if there is one.
@@ -209,6 +295,10 @@ pub spec fn Book.account_allows(self, move: Move, blocks: Int) -> Bool {
 internal fn Book.apply(edit self, move: Move, blocks: Count) {
   proved require @allows(move, blocks)
   claim @has_terms_of(old self)
+  claim every stock: Stock {
+    move.touches(stock) or @spare_of(stock) == (old self).spare_of(stock)
+  }
+
   claim every bidder, account in @accounts {
     bidder == move.bidder or account == (old @accounts)[bidder]
   }

@@ -149,10 +149,10 @@ internal fn process(edit book: Book, edit orders: List<Order>) {
   claim every order in orders { order.is_explained(book, book) }
   claim has_no_overtaking(orders)
 
-  var queue = Queue.new(orders.size, book.regions.size, book.accounts.size)
-  while queue.pop() is some(next) {
-    // A try either moves a block, or makes no other order due.
-    decreases (orders.sum(order => order.blocks - order.accepted), queue.due_count())
+  var queue = Queue.new(orders.size)
+  while queue.pop(book) is some(next) {
+    // A try either moves a block, or leaves one order fewer that's ready.
+    decreases (orders.sum(order => order.blocks - order.accepted), queue.ready_count(book))
 
     // Only what's held and what's accepted change.
     invariant book.has_terms_of(old book)
@@ -174,6 +174,7 @@ internal fn process(edit book: Book, edit orders: List<Order>) {
     invariant has_no_overtaking(orders)
     invariant every order in orders { order.obstacle is none }
 
+    invariant queue.order_count == orders.size and queue.is_current(book)
     invariant every at, order in orders { order.is_accounted_for(at, queue, book) }
 
     orders[next].advance(next, edit book, edit queue)
@@ -186,39 +187,30 @@ internal fn process(edit book: Book, edit orders: List<Order>) {
 
 // Accepts as much of the order at this position as there's room for, and makes the rest wait.
 fn Order.advance(edit self, position: Size, edit book: Book, edit queue: Queue) {
-  claim @accepted > old @accepted
-    or (@accepted == old @accepted and queue.due_count() == (old queue).due_count())
+  proved require queue.is_current(book)
+    and position < queue.needs.size
+    and queue.needs[position] is none
+  claim queue.is_current(book) and queue.order_count == old queue.order_count
+  claim every other: Int { other == position or queue.treats_alike(other, old queue) }
   claim @is_accounted_for(position, queue, book)
-  claim every other: Order {
-    every at: Int {
-      if other.is_accounted_for(at, old queue, old book) { other.is_accounted_for(at, queue, book) }
-    }
-  }
+  claim @accepted > old @accepted
+    or (@accepted == old @accepted and queue.ready_count(book) == (old queue).ready_count(old book))
 
   blocks = book.room(@move, @blocks - @accepted)
   if blocks > 0 {
     book.apply(@move, blocks)
     @accepted += blocks
-    queue.wake_bidder(@move.bidder)
-    if @move.to is some(to) { queue.wake_region(to) }
+    queue.review_after(@move, book)
   }
 
-  if @accepted == @blocks { return }
-  if @move.from is some(from) and book.excess(from) == 0 {
-    queue.wait_for_region(position, from)
-  } else {
-    queue.wait_for_bidder(position, @move.bidder)
-  }
+  if @accepted < @blocks { queue.wait(position, book.shortage(@move)) }
 }
 
-// An unfinished order is due for a try, or else it's waiting for the very thing that stops it.
+// An unfinished order hasn't been tried yet, or else it's waiting for something that it needs.
 spec fn Order.is_accounted_for(self, at: Int, queue: Queue, book: Book) -> Bool {
   @accepted == @blocks
-    or queue.is_due(at)
-    or (@move.from is some(from)
-      and queue.waits_for_region(at, from)
-      and not book.supply_allows(@move, 1))
-    or (queue.waits_for_bidder(at, @move.bidder) and not book.account_allows(@move, 1))
+    or queue.is_untried(at)
+    or (queue.need_of(at) is some(need) and book.is_need_of(@move, need))
 }
 
 // An order is either accepted in full, or names the limit that one more block would break.

@@ -1,104 +1,154 @@
-// Says which order to try next. An order that's stopped waits until something happens that could
-// make room for it, so a large round doesn't retry every order after every change. An order is
-// known by its position in price order.
+// Says which order to try next. An order that's stopped waits in the line for what it lacks, and
+// only the first one there that has enough is due. So a little room doesn't make a whole line try
+// again. An order is known by its position in price order.
+import ./book { Book, Move, Need, Stock }
+import ./line { Line }
 
 pub type Queue {
-  due: Heap<Size>,
-  by_region: List<List<Size>>,  // Orders that need more demand in a region.
-  by_bidder: List<List<Size>>,  // Orders that need a change in their bidder's holdings.
+  pub readonly order_count: Size,
+  pub readonly needs: List<Need?> = [],  // What each order that has been tried is waiting for.
+  lines: Map<Stock, Line> = Map(),
+  due: Line,  // The orders that were first in their lines. Each is here with an amount of 1.
 }
-  claim is_heap(@due.items(), is_earlier)
+  claim @needs.size <= @order_count and @due.start == 0 and @due.end == @order_count
+  claim every _, line in @lines { line.start == 0 and line.end == @order_count }
+  claim every order: Int { (@due.amount_for(order) else 1) == 1 }
 
-fn is_earlier(a: Size, b: Size) -> Bool { a < b }
-
-// Every order is due at first.
-pub fn Queue.new(order_count: Size, region_count: Size, bidder_count: Size) -> Queue {
-  claim every order in 0..order_count { result.is_due(order) }
-
-  positions: List<Size> = List.filled_by(order_count, at => at)
-  Queue {
-    due: Heap.of(positions, is_earlier),
-    by_region: List.filled(region_count, List<Size>()),
-    by_bidder: List.filled(bidder_count, List<Size>()),
-  }
-}
-
-// Removes the earliest order that's due.
-pub fn Queue.pop(edit self) -> Size? {
-  claim @by_region == old @by_region and @by_bidder == old @by_bidder
-  claim if result is not none { @due_count() == (old self).due_count() - 1 }
-  claim every order: Int {
-    if (old self).is_due(order) {
-      result is some(next) and (order == next or (order > next and @is_due(order)))
+  // The lines are an index of `needs`.
+  claim every stock: Stock {
+    every order: Int {
+      amount_in_line(@lines, stock, order) == amount_needed(@needs, stock, order)
     }
   }
 
-  @due.pop(is_earlier)
+pub fn Queue.new(order_count: Size) -> Queue {
+  claim result.order_count == order_count and result.needs.is_empty()
+
+  Queue { order_count, due: Line.new(0, order_count) }
 }
 
-pub fn Queue.wait_for_region(edit self, order: Size, region: Size) {
-  claim @keeps_all_of(old self) and @waits_for_region(order, region)
-
-  @by_region[region].push(order)
-}
-
-pub fn Queue.wait_for_bidder(edit self, order: Size, bidder: Size) {
-  claim @keeps_all_of(old self) and @waits_for_bidder(order, bidder)
-
-  @by_bidder[bidder].push(order)
-}
-
-pub fn Queue.wake_region(edit self, region: Size) {
-  claim @keeps_all_of(old self)
+// Removes the earliest order that has what it was waiting for, or else has never been tried.
+pub fn Queue.pop(edit self, book: Book) -> Size? {
+  proved require @is_current(book)
+  claim @is_current(book) and @order_count == old @order_count
+  claim if result is not none { @ready_count(book) < (old self).ready_count(book) }
   claim every order: Int {
-    if (old self).waits_for_region(order, region) { @is_due(order) }
+    if (old self).is_ready(order, book) { result is some(next) and next <= order }
   }
 
-  push_all(edit @due, replace(edit @by_region[region], []))
+  claim if result is some(next) { next < @needs.size and @needs[next] is none }
+  claim every order: Int { result == order or @treats_alike(order, old self) }
+
+  spec var passed = 0
+  while @due.first_within(1) is some(order) {
+    decreases @order_count - passed
+    invariant every each: Int {
+      if @due.amount_for(each) is not none { each >= passed }
+    }
+
+    invariant @needs == old @needs and @order_count == old @order_count and @is_current(book)
+
+    @due.set(order, none)
+    spec passed = order + 1
+    if @needs[order] is some(need) and need.amount <= book.spare(need.stock) {
+      @needs[order] = none
+      @lines[need.stock].set(order, none)
+      @review(need.stock, book)
+      return order
+    }
+  }
+
+  if @needs.size == @order_count { return none }
+  @needs.push(none)
+  @needs.size - 1
 }
 
-pub fn Queue.wake_bidder(edit self, bidder: Size) {
-  claim @keeps_all_of(old self)
+// Puts an order that was just tried in the line for what it lacks.
+pub fn Queue.wait(edit self, order: Size, need: Need) {
+  proved require order < @needs.size and @needs[order] is none
+  claim @order_count == old @order_count and @need_of(order) == need and not @is_untried(order)
+  claim every other: Int { other == order or @treats_alike(other, old self) }
+  claim every book: Book {
+    if (old self).is_current(book) and not book.meets(need) {
+      @is_current(book) and @ready_count(book) == (old self).ready_count(book)
+    }
+  }
+
+  @needs[order] = need
+  @lines.get_or_insert(need.stock, Line.new(0, @order_count)).set(order, need.amount)
+}
+
+// Looks again at each line whose stock this move has changed.
+pub fn Queue.review_after(edit self, move: Move, book: Book) {
+  claim @needs == old @needs and @order_count == old @order_count
+  claim every stock: Stock {
+    spare = book.spare_of(stock)
+    if move.touches(stock) or (old self).is_current_for(stock, spare) {
+      @is_current_for(stock, spare)
+    }
+  }
+
+  @review(:bidder_cap(move.bidder), book)
+  @review(:points(move.bidder), book)
+  if move.from is some(from) { @review_region(move.bidder, from, book) }
+  if move.to is some(to) { @review_region(move.bidder, to, book) }
+}
+
+fn Queue.review_region(edit self, bidder: Size, region: Size, book: Book) {
+  @review(:excess(region), book)
+  @review(:region_cap(bidder, region), book)
+}
+
+fn Queue.review(edit self, stock: Stock, book: Book) {
+  claim @needs == old @needs and @order_count == old @order_count
+  claim @is_current_for(stock, book.spare_of(stock))
   claim every order: Int {
-    if (old self).waits_for_bidder(order, bidder) { @is_due(order) }
+    if (old @due).amount_for(order) is not none { @due.amount_for(order) is not none }
   }
 
-  push_all(edit @due, replace(edit @by_bidder[bidder], []))
+  line = @lines.get(stock) else return
+  if line.first_within(book.spare(stock)) is some(order) { @due.set(order, 1) }
 }
 
-fn push_all(edit due: Heap<Size>, orders: [Size]) {
-  proved require is_heap(due.items(), is_earlier)
-  claim is_heap(due.items(), is_earlier)
-  claim every order: Int {
-    if holds((old due).items(), order) or holds(orders, order) { holds(due.items(), order) }
+spec fn amount_in_line(lines: Map<Stock, Line>, stock: Stock, order: Int) -> Int? {
+  (try lines.get(stock)).amount_for(order)
+}
+
+spec fn amount_needed(needs: [Need?], stock: Stock, order: Int) -> Int? {
+  if 0 <= order < needs.size and needs[order] is some(need) and need.stock == stock {
+    need.amount
+  } else {
+    none
   }
-
-  for woken in orders { due.push(woken, is_earlier) }
 }
 
-spec fn holds(orders: [Size], order: Int) -> Bool {
-  any each in orders { each == order }
+pub spec fn Queue.need_of(self, order: Int) -> Need? {
+  if 0 <= order < @needs.size { @needs[order] } else { none }
 }
 
-pub spec fn Queue.due_count(self) -> Int { @due.items().size }
+pub spec fn Queue.is_untried(self, order: Int) -> Bool { @needs.size <= order < @order_count }
 
-pub spec fn Queue.is_due(self, order: Int) -> Bool { holds(@due.items(), order) }
-
-pub spec fn Queue.waits_for_region(self, order: Int, region: Int) -> Bool {
-  0 <= region < @by_region.size and holds(@by_region[region], order)
+pub spec fn Queue.treats_alike(self, order: Int, other: Queue) -> Bool {
+  @need_of(order) == other.need_of(order) and @is_untried(order) == other.is_untried(order)
 }
 
-pub spec fn Queue.waits_for_bidder(self, order: Int, bidder: Int) -> Bool {
-  0 <= bidder < @by_bidder.size and holds(@by_bidder[bidder], order)
+pub spec fn Queue.ready_count(self, book: Book) -> Int {
+  @order_count - @needs.size + @needs.count(each => each is some(need) and book.meets(need))
 }
 
-// No order is forgotten: each one is where it was, or has become due.
-pub spec fn Queue.keeps_all_of(self, before: Queue) -> Bool {
-  every order: Int {
-    @is_due(order)
-      or (not before.is_due(order) and every at: Int {
-        (if before.waits_for_region(order, at) { @waits_for_region(order, at) })
-          and (if before.waits_for_bidder(order, at) { @waits_for_bidder(order, at) })
-      })
-  }
+// An order is ready if it has never been tried, or has what it was waiting for.
+pub spec fn Queue.is_ready(self, order: Int, book: Book) -> Bool {
+  @is_untried(order) or (@need_of(order) is some(need) and book.meets(need))
+}
+
+// In every line, the first order that has enough is due.
+pub spec fn Queue.is_current(self, book: Book) -> Bool {
+  every stock: Stock { @is_current_for(stock, book.spare_of(stock)) }
+}
+
+pub spec fn Queue.is_current_for(self, stock: Stock, spare: Int) -> Bool {
+  first = @needs.find_where(
+    each => each is some(need) and need.stock == stock and need.amount <= spare
+  ) else return true
+  @due.amount_for(first) is not none
 }

@@ -1,6 +1,6 @@
 #!/usr/bin/env python3
 # Plays rounds in which many bids wait for each kind of room, and it comes a little at a time. Each
-# takes under a second. To retry every waiting bid whenever some room comes would take minutes.
+# takes about a second. To retry every waiting bid whenever some room comes would take minutes.
 import json
 import os
 import random
