@@ -122,6 +122,8 @@ fn main() {
 - Eligibility never increases. It shrinks just when a bidder's activity is under the required share.
 - Every round finishes, and by then no order has room for one more block. Each order that's held
   back names the limit that one more block would break.
+- Orders take turns. A turn only goes to an order if no earlier one has room, and accepts all that
+  it has room for.
 - No block leaves a region while an earlier reduction there is still waiting.
 - A price reaches the clock price while demand exceeds supply. Otherwise it's the highest price at
   which a block left, or the start price if none did. So it never falls, and it ends the round no
@@ -133,8 +135,6 @@ fn main() {
 **Only tested:**
 
 - That the draw is fair, and made afresh each round from the seed.
-- That a waiting switch or addition goes ahead of later bids, and so which of two bids gets room
-  that only one can have.
 - Which reason is given for refusing rules or a round.
 - All of the command: reading its files, the words and numbers that it prints, and its exit codes.
 - How long a round takes.

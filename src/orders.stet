@@ -138,10 +138,7 @@ internal fn process(edit book: Book, edit orders: List<Order>) {
     }
   }
 
-  claim every order in orders {
-    order.accepted == order.blocks or not book.allows(order.move, 1)
-  }
-
+  claim every order in orders { order.is_at_rest(book) }
   claim every order in orders {
     if order.is_refused_reduction() { not book.supply_allows(order.move, 1) }
   }
@@ -152,7 +149,7 @@ internal fn process(edit book: Book, edit orders: List<Order>) {
   var queue = Queue.new(orders.size)
   while queue.pop(book) is some(next) {
     // A try either moves a block, or leaves one order fewer that's ready.
-    decreases (orders.sum(order => order.blocks - order.accepted), queue.ready_count(book))
+    decreases (blocks_left(orders), queue.ready_count(book))
 
     // Only what's held and what's accepted change.
     invariant book.has_terms_of(old book)
@@ -177,7 +174,7 @@ internal fn process(edit book: Book, edit orders: List<Order>) {
     invariant queue.order_count == orders.size and queue.is_current(book)
     invariant every at, order in orders { order.is_accounted_for(at, queue, book) }
 
-    orders[next].advance(next, edit book, edit queue)
+    take_turn(edit orders, next, edit book, edit queue)
   }
 
   for edit order in orders {
@@ -185,25 +182,34 @@ internal fn process(edit book: Book, edit orders: List<Order>) {
   }
 }
 
-// Accepts as much of the order at this position as there's room for, and makes the rest wait.
-fn Order.advance(edit self, position: Size, edit book: Book, edit queue: Queue) {
-  proved require queue.is_current(book)
-    and position < queue.needs.size
-    and queue.needs[position] is none
+// Accepts as much of the next order as there's room for, and makes the rest wait.
+fn take_turn(edit orders: List<Order>, next: Size, edit book: Book, edit queue: Queue) {
+  // No order goes ahead of an earlier one that has room.
+  proved require next < orders.size and every earlier in orders[..next] { earlier.is_at_rest(book) }
+  proved require queue.is_current(book) and next < queue.needs.size and queue.needs[next] is none
+  claim orders[next].is_at_rest(book) and orders[next].is_accounted_for(next, queue, book)
   claim queue.is_current(book) and queue.order_count == old queue.order_count
-  claim every other: Int { other == position or queue.treats_alike(other, old queue) }
-  claim @is_accounted_for(position, queue, book)
-  claim @accepted > old @accepted
-    or (@accepted == old @accepted and queue.ready_count(book) == (old queue).ready_count(old book))
+  claim every other: Int { other == next or queue.treats_alike(other, old queue) }
+  claim blocks_left(orders) < blocks_left(old orders)
+    or (blocks_left(orders) == blocks_left(old orders)
+      and queue.ready_count(book) == (old queue).ready_count(old book))
 
-  blocks = book.room(@move, @blocks - @accepted)
+  edit order = orders[next]
+  blocks = book.room(order.move, order.blocks - order.accepted)
   if blocks > 0 {
-    book.apply(@move, blocks)
-    @accepted += blocks
-    queue.review_after(@move, book)
+    book.apply(order.move, blocks)
+    order.accepted += blocks
+    queue.review_after(order.move, book)
   }
 
-  if @accepted < @blocks { queue.wait(position, book.shortage(@move)) }
+  if order.accepted < order.blocks { queue.wait(next, book.shortage(order.move)) }
+}
+
+spec fn blocks_left(orders: [Order]) -> Int { orders.sum(order => order.blocks - order.accepted) }
+
+// It's accepted in full, or has no room for one more block.
+spec fn Order.is_at_rest(self, book: Book) -> Bool {
+  @accepted == @blocks or not book.allows(@move, 1)
 }
 
 // An unfinished order hasn't been tried yet, or else it's waiting for something that it needs.
