@@ -3,6 +3,11 @@
 ## Open questions
 SPEC.md is silent on these. Each has the answer that the program gives today.
 
+- **How many blocks may a region have?** Any number, and so a round can run for practically ever.
+  Two bidders who trade places between two regions, with one block of excess demand between them,
+  take turns a block at a time: a billion blocks take minutes, and 10^18 thousands of years. A limit
+  on the supply would end that. So would refusing a round after a set number of turns. Either one
+  refuses auctions that are valid today, and the spec gives no number.
 - **What is "their cap"?** Both kinds can be set, and both hold: a region's cap on the blocks that
   any one bidder holds there, and a bidder's cap on its blocks in all regions together.
 - **What is "price order" between a cheap region and a dear one?** Bids are ordered by how far
@@ -10,8 +15,14 @@ SPEC.md is silent on these. Each has the answer that the program gives today.
   cheap region's bids would always go first.
 - **What does silence mean?** A bidder that hands in nothing for a round asks to drop all its
   blocks at the start prices, so that it's never bound to a rise that it didn't agree to.
-- **What if a switch needs points that the bidder couldn't free?** The blocks stay where they are,
-  and their price may rise past the switch's price. Only a reduction is a firm limit on the price.
+- **What if a switch needs points that the bidder couldn't free, or frees too late?** The blocks
+  stay where they are, and their price may rise past the switch's price. A bidder that asked to
+  switch at 101 can win the block at 108, and the report then blames "no excess demand", since a
+  later bid took the room. Only a reduction is a firm limit on the price. The alternative is to
+  refuse a switch unless the bidder already has the points for it.
+- **Has a bidder held back if it bid all its points, but its bids weren't all accepted?** Yes. Only
+  accepted demand counts as activity, so it loses the idle points for good. The alternative is to
+  count what it asked for, which would let it keep points by bids that it knows can't be accepted.
 - **May two opposite switches trade places where neither region has excess demand?** No. Bids are
   accepted one at a time, and either one alone would leave blocks unsold.
 

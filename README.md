@@ -137,7 +137,7 @@ fn main() {
 - That the draw is fair, and made afresh each round from the seed.
 - Which reason is given for refusing rules or a round.
 - All of the command: reading its files, the words and numbers that it prints, and its exit codes.
-- How long a round takes.
+- How long a round takes. That it finishes is proved, but not that it does so soon (see below).
 
 Random auctions are compared with a plain model, round by round and order by order.
 
@@ -146,5 +146,12 @@ range. The checks on the rules and the bids are meant to refuse such input first
 tested, by random auctions with small numbers and with numbers up to 2^63 - 1.
 
 An auction with 400 regions, 60 bidders and 42 rounds takes under a second, and one with 8,000
-regions and 80 bidders about 6 s and 500 MB. Opposite switches may have to take turns a block at a
-time, which costs about a second for each 5 million blocks moved.
+regions and 80 bidders about 6 s and 500 MB. Memory grows with the regions times the bidders.
+
+Two kinds of round are slow, and both need far more blocks in a region than a real auction has.
+[NOTES.md](NOTES.md) asks whether to limit them.
+
+- Bidders who trade places, by switches or by reductions and additions, may have to take turns a
+  block at a time. That costs about a second for each 5 million turns, without any limit.
+- Switches that wait for both demand and points are all tried again whenever those come by turns.
+  With 4,000 separate switches out of one region, that can take 15 s, and it grows with the square.

@@ -69,6 +69,59 @@ test "a switch that lacks the points stays put, and the price goes on rising" {
   expect report.prices == [100, 55, 10]
 }
 
+// North, south and west have one block each, and south's takes two points.
+fn three_blocks() -> Auction {
+  Auction.new(Rules {
+    regions: [
+      Region { name: "north", supply: 1, points: 1, opening_price: 100 },
+      Region { name: "south", supply: 1, points: 2, opening_price: 100 },
+      Region { name: "west", supply: 1, points: 1, opening_price: 100 },
+    ],
+    bidders: ["ann", "bo"].map(name => Bidder { name, eligibility: 2 }),
+    increment_percent: 10,
+    activity_percent: 100,
+  })
+}
+
+test "a switch whose points are freed too late loses its place, and pays more than its price" {
+  var auction = three_blocks()
+  both: List<Bid> = [add("north", 1), add("west", 1)]
+  _ = auction.play_both(both, both)
+  report = auction.play_both(
+    [switch("north", "south", 1, 101), reduce("west", 1, 109)],
+    [reduce("north", 1, 108)],
+  )
+
+  expect report.orders.map(order => order.obstacle) == [:supply, none, none]
+  expect auction.outcome()?.winners.first() == Winner { bidder: 0, held: [1, 0, 0], payment: 108 }
+}
+
+test "a bidder that bids all its points loses those that its accepted demand leaves idle" {
+  var auction = three_blocks()
+  _ = auction.play_both([add("north", 1), add("west", 1)], [add("north", 1)])
+  report = auction.play_both([reduce("north", 1, 101), reduce("west", 1, 101), add("south", 1)], [])
+  expect report.accounts[0].held == [0, 0, 1] and report.accounts[0].eligibility == 1
+}
+
+test "two bidders can trade places a block at a time, by switches or by reductions and additions" {
+  supply = 1000
+  var auction = Auction.new(Rules {
+    ..small_rules(),
+    regions: ["north", "south"].map(name => Region { name, supply, points: 1, opening_price: 100 }),
+    bidders: ["ann", "bo"].map(name => Bidder { name, eligibility: supply + 1 }),
+    activity_percent: 100,
+  })
+
+  _ = auction.play_both([add("north", supply)], [add("south", supply), add("north", 1)])
+  ann: List<Bid> = each(
+    [switch("north", "south", supply, 101)],
+    [reduce("north", supply, 101), add("south", supply)],
+  )
+
+  report = auction.play_both(ann, [switch("south", "north", supply - 1, 101)])
+  expect report.accounts.map(account => account.held) == [[0, supply], [supply, 1]]
+}
+
 test "an addition ties with a switch at the start price, so the one listed first goes first" {
   var auction = Auction.new(Rules {
     ..small_rules(),

@@ -60,7 +60,8 @@ fn random_rules(edit rng: random.Rng) -> Rules {
   }
 }
 
-// Switches stay small, since opposite ones may have to take turns a block at a time.
+// Switches stay small, since opposite ones may have to take turns a block at a time. Huge ones are
+// valid too, and NOTES.md has the open question of how to limit them.
 fn random_bid(edit rng: random.Rng, auction: Auction) -> Bid {
   regions = auction.rules.regions
   from = rng.below(regions.size)
