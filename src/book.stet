@@ -128,7 +128,7 @@ fn Book.extra_points(self, move: Move) -> Int {
 }
 
 // What a move needs to keep within one limit, or none if the limit doesn't apply to that move.
-internal fn Book.need(self, move: Move, limit: Limit) -> Need? {
+fn Book.need(self, move: Move, limit: Limit) -> Need? {
   account = @accounts[move.bidder]
   match limit {
     :supply => Need { stock: :excess(try move.from), amount: 1 }
@@ -214,6 +214,7 @@ fn Book.allowance(self, move: Move, limit: Limit) -> Count? {
 
 // What a move that can't take another block is short of.
 internal fn Book.shortage(self, move: Move) -> Need {
+  proved require not @allows(move, 1)
   claim @is_need_of(move, result) and not @meets(result)
 
   limit = @obstacle(move) else panic("the move has no room")
