@@ -1,5 +1,8 @@
 // These tests run the real main on a simulated machine.
 import server/scenarios { CommandResult, run_command, write_file }
+import ./bids { Bid }
+import ./helpers { add, reduce, switch }
+import ./rules { Bidder, Count, Name, Positive, Region }
 
 const example_rules: [u8] = embed "../example/rules.json"
 const example_bids: [u8] = embed "../example/bids.json"
@@ -247,5 +250,46 @@ test "a name can't send control characters to the terminal" with scenarios {
     played = run_command("rules bids")
     expect played.exit_code == 0 and not played.stdout.bytes.has(0x1b)
     expect played.stdout.count("\n") == example_report.utf8_lossy().count("\n")
+  })
+}
+
+fn region(name: Name, supply: Positive, points: Positive = 1) -> Region {
+  Region { name, supply, points, opening_price: 100 }
+}
+
+// The rules for Aster and Birch, with an eligibility for each.
+fn rules_for(take regions: List<Region>, aster: Count, birch: Count) -> Rules {
+  bidders: List<Bidder> = [
+    Bidder { name: "Aster", eligibility: aster },
+    Bidder { name: "Birch", eligibility: birch },
+  ]
+  Rules { regions, bidders, increment_percent: 10, activity_percent: 80 }
+}
+
+fn round_of(take aster: List<Bid>, take birch: List<Bid>) -> RoundBids {
+  Map.of_pairs([("Aster", aster), ("Birch", birch)])
+}
+
+fn run_auction(rules: Rules, rounds: List<RoundBids>) -> CommandResult {
+  write_file("rules", json.encode(rules))
+  run_bids(json.encode(rounds))
+}
+
+// Both have all their points in North and West. Aster wants South, and Birch leaves North at 108.
+fn run_move_south(take aster: List<Bid>) -> CommandResult {
+  rules = rules_for([region("North", 1), region("West", 1), region("South", 1, points: 2)], 2, 2)
+  opening: List<Bid> = [add("North", 1), add("West", 1)]
+  run_auction(rules, [round_of(opening, opening), round_of(aster, [reduce("North", 1, 108)])])
+}
+
+test "a switch is refused if it needs points that a reduction has yet to free" with scenarios {
+  with_example(() => {
+    refused = run_move_south([switch("North", "South", 1, 101), reduce("West", 1, 109)])
+    expect refused.exit_code == 1
+    expect refused.stdout.starts_with("Round 1\n") and not refused.stdout.contains("Round 2\n")
+    expect refused.stderr
+      == "clock-auction: round 2: Aster: "
+        + "it needs 1 point for its upward switches and additions, but has 0 spare; "
+        + "the move can be written as a reduction and an addition instead\n"
   })
 }
