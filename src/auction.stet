@@ -150,6 +150,13 @@ pub fn Auction.play(edit self, bids: RoundBids) -> RoundReport fails RoundError 
     every order in result.orders { order.is_explained(@book, old @book) }
   }
 
+  // Only a lack of excess demand holds back a reduction or a switch.
+  claim if succeeds {
+    every order in result.orders {
+      if order.is_kept_in() { order.obstacle == :supply }
+    }
+  }
+
   // Nobody jumps the queue to leave a region.
   claim if succeeds { has_no_overtaking(result.orders) }
 
@@ -210,7 +217,7 @@ pub fn Auction.play(edit self, bids: RoundBids) -> RoundReport fails RoundError 
   proof keeps_turns(collected, sorted, orders, @rules.regions, @ranges)
   prices = posted_prices(book, orders, @ranges)
 
-  // A refused reduction leaves no excess demand, and no dearer order has overtaken it.
+  // An order that's kept in leaves no excess demand, and no dearer order has overtaken it.
   proof prices_are_fair(book, orders, @ranges, prices)
   book.apply_activity_rule(@rules.activity_percent)
 

@@ -116,8 +116,8 @@ pub spec fn Order.leaves_none_unsold(self, book: Book) -> Bool {
   @accepted == 0 or (book.demand.get(from) else 0) >= region.supply
 }
 
-// A reduction is an order that adds nothing, so only the supply can stop it.
-pub spec fn Order.is_refused_reduction(self) -> Bool { @move.to is none and @accepted < @blocks }
+// It's a reduction or a switch, and some of its blocks haven't been let go.
+pub spec fn Order.is_kept_in(self) -> Bool { @move.from is not none and @accepted < @blocks }
 
 // Accepts orders until none can move. Each step takes the first order that can, as far as it can,
 // so an order that had to wait goes ahead of later ones as soon as there's room for it.
@@ -140,7 +140,7 @@ internal fn process(edit book: Book, edit orders: List<Order>) {
 
   claim every order in orders { order.is_at_rest(book) }
   claim every order in orders {
-    if order.is_refused_reduction() { not book.supply_allows(order.move, 1) }
+    if order.is_kept_in() { not book.supply_allows(order.move, 1) }
   }
 
   claim every order in orders { order.is_explained(book, book) }
@@ -235,12 +235,11 @@ pub spec fn Order.is_same_bid(self, other: Order) -> Bool {
     and @is_implied == other.is_implied
 }
 
-// No block leaves a region while an earlier reduction there is still waiting.
+// No block leaves a region while an earlier reduction or switch there is still waiting.
 pub spec fn has_no_overtaking(orders: [Order]) -> Bool {
   every later in 0..orders.size {
     every earlier in 0..later {
-      if orders[earlier].is_refused_reduction()
-          and orders[earlier].move.from == orders[later].move.from {
+      if orders[earlier].is_kept_in() and orders[earlier].move.from == orders[later].move.from {
         orders[later].accepted == 0
       }
     }
@@ -294,12 +293,12 @@ pub spec fn Order.has_left(self, region: Int) -> Bool {
   @accepted > 0 and @move.from is some(from) and from == region
 }
 
-// Whether the price is at most a refused reduction's, and at least that of a block that left.
+// Whether the price is at most that of a block that's kept in, and at least that of one that left.
 pub spec fn Order.is_fairly_priced(self, prices: [Price]) -> Bool {
   from = @move.from else return true
   posted = prices.get(from) else return false
   asked = @price else return false
-  (if @is_refused_reduction() { posted <= asked }) and (if @accepted > 0 { posted >= asked })
+  (if @is_kept_in() { posted <= asked }) and (if @accepted > 0 { posted >= asked })
 }
 
 pub proof fn prices_are_fair(book: Book, orders: [Order], ranges: [PriceRange], prices: [Price]) {
@@ -307,7 +306,7 @@ pub proof fn prices_are_fair(book: Book, orders: [Order], ranges: [PriceRange], 
   require is_in_price_order(orders), has_no_overtaking(orders)
   require every order in orders { order.is_priced_in(ranges) }
   require every order in orders {
-    if order.is_refused_reduction() { not book.supply_allows(order.move, 1) }
+    if order.is_kept_in() { not book.supply_allows(order.move, 1) }
   }
 
   require every at, region in book.regions {
