@@ -15,11 +15,6 @@ SPEC.md is silent on these. Each has the answer that the program gives today.
   cheap region's bids would always go first.
 - **What does silence mean?** A bidder that hands in nothing for a round asks to drop all its
   blocks at the start prices, so that it's never bound to a rise that it didn't agree to.
-- **What if a switch needs points that the bidder couldn't free, or frees too late?** The blocks
-  stay where they are, and their price may rise past the switch's price. A bidder that asked to
-  switch at 101 can win the block at 108, and the report then blames "no excess demand", since a
-  later bid took the room. Only a reduction is a firm limit on the price. The alternative is to
-  refuse a switch unless the bidder already has the points for it.
 - **Has a bidder held back if it bid all its points, but its bids weren't all accepted?** Yes. Only
   accepted demand counts as activity, so it loses the idle points for good. The alternative is to
   count what it asked for, which would let it keep points by bids that it knows can't be accepted.
@@ -33,9 +28,10 @@ SPEC.md is silent on these. Each has the answer that the program gives today.
 3. A bidder's holdings never exceed a cap, or its eligibility points.
 4. A switch removes and adds the same whole number of blocks, and no bid moves more than it asked.
 5. A price never falls, and it rises to the clock price while demand exceeds supply.
-6. A bidder whose reduction is refused isn't charged more, in that round, than the price at which
-   it asked to leave.
-7. No block is sold twice, and each winner pays the final price for just the blocks that it holds.
+6. A bidder whose reduction or switch is held back, wholly or in part, isn't charged more in that
+   round, in the region that it asked to leave, than that bid's price.
+7. Only a lack of excess demand ever holds a switch back.
+8. No block is sold twice, and each winner pays the final price for just the blocks that it holds.
 
 ## Other rules
 - A round is refused as a whole if any bidder's bids are invalid, or if it names an unknown bidder.
@@ -43,6 +39,8 @@ SPEC.md is silent on these. Each has the answer that the program gives today.
   range, give up more than it holds, or both raise and lower its demand in one region.
 - They're also invalid if accepting them all would put the bidder over a cap or its eligibility, or
   over a region's whole supply.
+- Too few spare points for an upward switch is only given as the reason if the bidder's bids are
+  valid in every other way.
 - A bidder may make several bids in one region, such as reductions at two prices.
 - The draw that breaks ties between bidders is made afresh each round from the seed, and the bids
   have no say in it. The order of the bidders within a round doesn't matter.

@@ -46,6 +46,15 @@ that's left out asks to drop everything at the start prices.
 | `reduce` | `region`, `blocks`, `price` | Give blocks up once their price reaches `price` |
 | `switch` | `from`, `to`, `blocks`, `price` | Move blocks once the price in `from` reaches `price` |
 
+**A switch's price is a firm limit,** as a reduction's is, so a bidder may only ask for a switch that
+it already has the points for. A switch is *upward* if a block takes more points in `to` than in
+`from`, and its *extra points* are that difference times its blocks. A bidder's *spare points* are
+its eligibility less the points of what it holds, as the round begins. If it hands in any upward
+switch, the extra points of all of those, plus the points of all its additions, must be at most its
+spare points, or the round is refused. Points that its reductions or other switches would free don't
+count, since those may be held back. The move can be written as a reduction and an addition instead:
+without an upward switch, an addition may wait for points.
+
 ## How a round goes
 
 1. Each region has a start price, and a clock price that's one increment higher. In the first round,
@@ -53,8 +62,6 @@ that's left out asks to drop everything at the start prices.
 2. Bids go by how far along that range their price is. An addition counts as being at the start
    price, so it ties with the reductions and switches there, and goes ahead of all others. Ties
    between bidders go by the round's draw, and a bidder's own ties in the order that it listed them.
-   So if a bidder lists a switch at the start price and then an addition, and each needs its one
-   spare point, it gets the switch and not the addition.
 3. Each bid is accepted as far as it keeps demand at or above supply in the region that it leaves,
    and keeps its bidder within its caps and points. The rest waits, and goes ahead of later bids if
    room appears in that round.
@@ -107,9 +114,9 @@ fn main() {
 
 - An auction opens with nothing held, at the rules' prices and eligibility. Rules are refused just
   when a name repeats or a total is too large.
-- A round with invalid bids, as NOTES.md defines them, is refused. A valid round of an open auction
-  is accepted, unless the value of all blocks at one increment above the clock prices would exceed
-  2^63 - 1. A refused round changes nothing.
+- A round with invalid bids, as NOTES.md and the rule on upward switches define them, is refused. A
+  valid round of an open auction is accepted, unless the value of all blocks at one increment above
+  the clock prices would exceed 2^63 - 1. A refused round changes nothing.
 - A round's report has one order for each bid that was handed in, with that bid's bidder, regions,
   size and price. Its only other orders give up a silent bidder's blocks at the start prices.
 - The orders are in price order across all regions. Ties go by the report's draw, which has each
@@ -124,10 +131,12 @@ fn main() {
   back names the limit that one more block would break.
 - Orders take turns. A turn only goes to an order if no earlier one has room, and accepts all that
   it has room for.
-- No block leaves a region while an earlier reduction there is still waiting.
+- Only a lack of excess demand ever holds back a reduction or a switch. No block leaves a region
+  while an earlier reduction or switch there is still waiting.
 - A price reaches the clock price while demand exceeds supply. Otherwise it's the highest price at
   which a block left, or the start price if none did. So it never falls, and it ends the round no
-  higher than a refused reduction's price. The next clock price is one increment higher.
+  higher than the price of any reduction or switch that's held back there, wholly or in part. The
+  next clock price is one increment higher.
 - The auction closes just when no region has excess demand. Each block is then sold once or unsold.
   Each bidder with a block is listed as a winner just once, and pays the final prices for the blocks
   that it holds. Nobody else is listed.

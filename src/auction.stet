@@ -13,7 +13,8 @@ import ./bids {
 import ./book { Account, Book, held_in }
 import ./orders {
   Order, PriceRange, has_no_overtaking, is_sooner, is_stably_sorted, is_stopping_price, net_change,
-  posted_prices, prices_are_fair, process, sort_by_price,
+  posted_prices, prices_are_fair, process, sort_by_price, switches_have_room, has_room,
+  room_survives_sorting, blocks_to_enter, points_to_take,
 }
 import ./rules {
   Count, Positive, Price, Region, Rules, RulesError, clock_price, next_eligibility, raised_once,
@@ -213,6 +214,7 @@ pub fn Auction.play(edit self, bids: RoundBids) -> RoundReport fails RoundError 
   spec collected = orders
   sort_by_price(edit orders, @ranges)
   spec sorted = orders
+  proof room_survives_sorting(sorted, collected, book)
   process(edit book, edit orders)
   proof keeps_turns(collected, sorted, orders, @rules.regions, @ranges)
   prices = posted_prices(book, orders, @ranges)
@@ -317,6 +319,8 @@ fn Auction.collect_orders(self, bids: RoundBids, draw: [Size]) -> List<Order> {
     every order in result { order.is_ready(@ranges) }
   }
 
+  claim if succeeds { switches_have_room(result, @book) }
+
   names = Set.of(@rules.bidders.map(bidder => bidder.name))
   for name, _ in bids {
     if not names.has(name) { fail RoundError.unknown_bidder(name) }
@@ -330,16 +334,22 @@ fn Auction.collect_orders(self, bids: RoundBids, draw: [Size]) -> List<Order> {
   for done, bidder in draw {
     invariant identical(requests_in(orders, @rules.regions), @handed_in(bids, draw[..done]))
     invariant every earlier in draw[..done] { @has_valid_bids(bids, earlier) }
+    invariant every order in orders { draw[..done].has(order.move.bidder) }
+    invariant switches_have_room(orders, @book)
 
     name = @rules.bidders[bidder].name
     account = @book.accounts[bidder]
-    if bids.get(name) is some(own) {
-      orders.append(to_orders(own, bidder, account, offer) catch problem {
+    own_orders = if bids.get(name) is some(own) {
+      to_orders(own, bidder, account, offer) catch problem {
         fail RoundError.bad_bids(name, problem)
-      })
+      }
     } else {
-      orders.append(exit_orders(bidder, account, offer))
+      exit_orders(bidder, account, offer)
     }
+
+    proof is_drawn_once(draw, done)
+    proof bidders_keep_their_room(orders, own_orders, bidder, @book)
+    orders.append(own_orders)
   }
 
   orders

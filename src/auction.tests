@@ -55,7 +55,7 @@ test "a silent bidder leaves at the start price, as far as it can" {
   expect report.orders.map(order => order.accepted) == [2, 0]
 }
 
-test "a switch that lacks the points stays put, and the price goes on rising" {
+test "a switch can't count on the points of a reduction, which may be held back" {
   var auction = Auction.new(Rules {
     ..small_rules(),
     regions: small_rules().regions
@@ -64,9 +64,10 @@ test "a switch that lacks the points stays put, and the price goes on rising" {
   })
 
   _ = auction.play_both([add("south", 2), add("west", 1)], [add("south", 2)])
-  report = auction.play_both([reduce("west", 1, 10), switch("south", "north", 1, 51)], [])
-  expect report.orders.map(order => order.obstacle) == [:supply, :eligibility]
-  expect report.prices == [100, 55, 10]
+  expect auction.play_both(
+    [reduce("west", 1, 10), switch("south", "north", 1, 51)],
+    [],
+  ) fails RoundError.bad_bids("ann", :over_spare_points(1, 0))
 }
 
 // North, south and west have one block each, and south's takes two points.
@@ -83,17 +84,32 @@ fn three_blocks() -> Auction {
   })
 }
 
-test "a switch whose points are freed too late loses its place, and pays more than its price" {
-  var auction = three_blocks()
-  both: List<Bid> = [add("north", 1), add("west", 1)]
-  _ = auction.play_both(both, both)
-  report = auction.play_both(
-    [switch("north", "south", 1, 101), reduce("west", 1, 109)],
-    [reduce("north", 1, 108)],
-  )
+test "an upward switch can't count on the points that a downward one frees" {
+  var auction = Auction.new(Rules {
+    ..small_rules(),
+    regions: List.filled_by(4, at => Region {
+      name: "{at}",
+      supply: 1,
+      points: at + 1,
+      opening_price: 100,
+    }),
+    activity_percent: 100,
+  })
 
-  expect report.orders.map(order => order.obstacle) == [:supply, none, none]
-  expect auction.outcome()?.winners.first() == Winner { bidder: 0, held: [1, 0, 0], payment: 108 }
+  _ = auction.play_both([add("0", 1), add("3", 1)], [add("0", 1)])
+  expect auction.play_both(
+    [switch("3", "1", 1, 100), switch("0", "2", 1, 101)],
+    [],
+  ) fails RoundError.bad_bids("ann", :over_spare_points(2, 0))
+}
+
+test "a switch that's held back in part pays no more than its price" {
+  var auction = Auction.new(Rules { ..small_rules(), activity_percent: 25 })
+  _ = auction.play_both([add("south", 2)], [add("south", 1)])
+  report = auction.play_both([switch("south", "north", 2, 51)], [reduce("south", 1, 54)])
+  expect report.orders.map(order => (order.accepted, order.obstacle))
+    == [(1, :supply), (0, :supply)]
+  expect auction.outcome()?.winners.first() == Winner { bidder: 0, held: [1, 1], payment: 151 }
 }
 
 test "a bidder that bids all its points loses those that its accepted demand leaves idle" {
@@ -126,21 +142,30 @@ test "an addition ties with a switch at the start price, so the one listed first
   var auction = Auction.new(Rules {
     ..small_rules(),
     regions: small_rules().regions
-      + ["west", "east"].map(name => Region { name, supply: 1, points: 1, opening_price: 10 }),
-    bidders: [Bidder { name: "ann", eligibility: 3 }, Bidder { name: "bo", eligibility: 2 }],
+      + [("west", 2), ("east", 2), ("isles", 1)].map(((name, points)) => Region {
+        name,
+        supply: 1,
+        points,
+        opening_price: 10,
+      }),
+    bidders: [Bidder { name: "ann", eligibility: 5 }, Bidder { name: "bo", eligibility: 4 }],
     activity_percent: 50,
   })
 
-  _ = auction.play_both([add("south", 1), add("west", 1)], [add("south", 2)])
+  _ = auction.play_both([add("north", 1), add("west", 1)], [add("north", 2)])
 
-  // Ann has one spare point. The switch and the addition each need it, since west won't let her go.
-  (first, second, held) = each(
-    (switch("south", "north", 1, 50), add("east", 1), [1, 0, 1, 0]),
-    (add("east", 1), switch("south", "north", 1, 50), [0, 1, 1, 1]),
-    (switch("south", "north", 1, 51), add("east", 1), [0, 1, 1, 1]),
+  // Ann has one spare point, and west won't let her go. East needs the switch to free another
+  // before isles takes that one.
+  east = add("east", 1)
+  isles = add("isles", 1)
+  (first, second, third, held) = each(
+    (switch("north", "south", 1, 100), east, isles, [0, 1, 1, 1, 0]),
+    (east, isles, switch("north", "south", 1, 100), [0, 1, 1, 0, 1]),
+    (switch("north", "south", 1, 101), east, isles, [0, 1, 1, 0, 1]),
   )
 
-  expect auction.play_both([first, second, reduce("west", 1, 10)], []).accounts[0].held == held
+  report = auction.play_both([first, second, third, reduce("west", 1, 10)], [])
+  expect report.accounts[0].held == held
 }
 
 test "the seed decides ties, and the order in which bids arrive doesn't" {

@@ -5,7 +5,7 @@ part requests, proofs/bids
 
 import json { Json }
 import ./book { Account, Move, holding_limit, is_under, is_within_limits }
-import ./orders { Order, PriceRange }
+import ./orders { Order, PriceRange, blocks_to_enter, has_room, points_to_take }
 import ./rules { Count, Positive, Price, Region }
 
 // A change of demand. Whatever a bidder's bids leave alone, it still wants up to the clock price.
@@ -30,6 +30,7 @@ pub type BidError =
   | over_region_cap(region: Text, cap: Count)
   | over_bidder_cap(blocks: Count, cap: Count)
   | over_eligibility(points: Count, eligibility: Count)
+  | over_spare_points(needed: Count, spare: Count)
 
 pub BidError is Shown {
   fn text(self) -> Text {
@@ -44,6 +45,9 @@ pub BidError is Shown {
       :over_bidder_cap(blocks, cap) => "it asks for {blocks} in all, but its cap is {cap}"
       :over_eligibility(points, eligibility) =>
         "it asks for {points.with_noun("point", "points")}, but its eligibility is {eligibility}"
+      :over_spare_points(needed, spare) =>
+        "it needs {needed.with_noun("point", "points")} for its upward switches and additions, "
+          + "but has {spare} spare; the move can be written as a reduction and an addition instead"
     }
   }
 }
@@ -60,7 +64,8 @@ internal spec fn Offer.is_indexed(self) -> Bool {
 }
 
 // Checks a bidder's bids, and returns an order for each. They have to make sense together: if all
-// were accepted in full, the bidder would be within its caps and its eligibility.
+// were accepted in full, the bidder would be within its caps and its eligibility. And no switch
+// may depend on points that other bids have yet to free.
 internal fn to_orders(bids: [Bid], bidder: Size, account: Account, offer: Offer) -> List<Order> {
   spec requests = bids.map(bid => request_in_bid(bid, bidder))
 
@@ -74,6 +79,12 @@ internal fn to_orders(bids: [Bid], bidder: Size, account: Account, offer: Offer)
     result.size == bids.size and every order in result { order.is_ready(offer.ranges) }
   }
 
+  claim if succeeds {
+    every order in result {
+      order.move.bidder == bidder and has_room(order.move, result, account, offer.regions)
+    }
+  }
+
   var orders = List<Order>()
   for done, bid in bids {
     invariant identical(requests_in(orders, offer.regions), requests[..done])
@@ -82,7 +93,9 @@ internal fn to_orders(bids: [Bid], bidder: Size, account: Account, offer: Offer)
     }
 
     invariant every order in orders {
-      order.is_ready(offer.ranges) and is_among(order, offer.regions)
+      order.is_ready(offer.ranges)
+        and is_among(order, offer.regions)
+        and order.move.bidder == bidder
     }
 
     proof if requests[done].from is some(name) and requests[done].to == name {
@@ -108,7 +121,31 @@ internal fn to_orders(bids: [Bid], bidder: Size, account: Account, offer: Offer)
 
   if points > account.eligibility { fail BidError.over_eligibility(points, account.eligibility) }
 
+  proof points_by_name(orders, account, offer.regions)
+  check_spare_points(orders, account, offer.regions)
+  proof checks_leave_room(orders, bidder, account, offer.regions)
   orders
+}
+
+// A switch that waited for points could lose its place to a later bid, and pay more than its price.
+// So a bidder with an upward switch needs spare points for all its orders that take some up.
+fn check_spare_points(orders: [Order], account: Account, regions: [Region]) {
+  proved require every order in orders { is_among(order, regions) }
+  claim succeeds == has_spare_points(orders, account, regions)
+
+  var needed: Count = 0, has_upward_switch = false
+  for done, order in orders {
+    invariant needed == points_needed(orders[..done], regions)
+    invariant has_upward_switch == any earlier in orders[..done] { goes_up(earlier, regions) }
+
+    extra = order.move.extra_points(regions)
+    if extra <= 0 { continue }
+    needed += order.blocks * extra
+    if order.move.from is not none { has_upward_switch = true }
+  }
+
+  spare = account.eligibility - account.activity
+  if has_upward_switch and needed > spare { fail BidError.over_spare_points(needed, spare) }
 }
 
 // The orders of a bidder that handed in nothing: it leaves every region at the start price.
@@ -116,6 +153,7 @@ internal fn exit_orders(bidder: Size, account: Account, offer: Offer) -> List<Or
   claim requests_in(result, offer.regions)
     == requests_in_silence(bidder, account.held, offer.regions, offer.ranges)
   claim every order in result { order.is_ready(offer.ranges) }
+  claim every order in result { order.move.bidder == bidder and order.move.to is none }
 
   var orders = List<Order>()
   for from, blocks in account.held {

@@ -10,12 +10,15 @@ const account = Account { held: [2, 0], blocks: 2, activity: 2, eligibility: 4, 
 
 const positions = Map<Text, Size>.of_pairs([("north", 0), ("south", 1)])
 
-fn checked(bids: [Bid]) -> List<Order> {
-  to_orders(bids, 7, account, Offer { regions, ranges, positions })
+fn checked(bids: [Bid], eligibility: Count = account.eligibility) -> List<Order> {
+  require eligibility >= account.activity
+
+  to_orders(bids, 7, Account { ..account, eligibility }, Offer { regions, ranges, positions })
 }
 
 test "each bid becomes an order" {
-  expect checked([reduce("north", 1, 100), switch("north", "south", 1, 110), add("south", 1)]) == [
+  bids = [reduce("north", 1, 100), switch("north", "south", 1, 110), add("south", 1)]
+  expect checked(bids, eligibility: 5) == [
     Order { move: Move { bidder: 7, from: 0, to: none }, blocks: 1, price: 100 },
     Order { move: Move { bidder: 7, from: 0, to: 1 }, blocks: 1, price: 110 },
     Order { move: Move { bidder: 7, from: none, to: 1 }, blocks: 1, price: none },
@@ -62,6 +65,20 @@ test "a request has to be within the caps and the eligibility" {
   expect checked([add("south", 2), add("south", 1)]) fails BidError.over_region_cap("south", 2)
   expect checked([add("south", 2)]) fails BidError.over_bidder_cap(4, 3)
   expect checked([add("south", 2), reduce("north", 1, 100)]) fails BidError.over_eligibility(5, 4)
+}
+
+test "upward switches and additions need spare points, whatever a reduction would free" {
+  up = switch("north", "south", 1, 110)
+  leave = reduce("north", 1, 100)
+  expect checked([up, leave], eligibility: 3).size == 2
+  expect checked([up, leave], eligibility: 2) fails BidError.over_spare_points(1, 0)
+  expect checked([add("south", 1), leave, up]) fails BidError.over_spare_points(3, 2)
+}
+
+test "bids that also break another rule are refused for that one" {
+  up = switch("north", "south", 2, 110)
+  expect checked([up], eligibility: 3) fails BidError.over_eligibility(4, 3)
+  expect checked([up, add("east", 1)], eligibility: 3) fails BidError.unknown_region("east")
 }
 
 test "silence is a reduction to nothing at the start price" {

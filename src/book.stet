@@ -121,10 +121,19 @@ internal fn Book.has_excess(self) -> Bool {
 }
 
 // The points that each block of a move takes up, less those that it frees.
-fn Book.extra_points(self, move: Move) -> Int {
-  taken = if move.to is some(to) { @regions[to].points } else { 0 }
-  freed = if move.from is some(from) { @regions[from].points } else { 0 }
+internal fn Move.extra_points(self, regions: [Region]) -> Int {
+  taken = if @to is some(to) { regions[to].points } else { 0 }
+  freed = if @from is some(from) { regions[from].points } else { 0 }
   taken - freed
+}
+
+// The points that each block of a move uses up, which is 0 if it frees as many as it takes.
+pub spec fn Move.points_taken(self, regions: [Region]) -> Int {
+  claim result >= 0
+
+  to = @to else return 0
+  freed = if @from is some(from) { regions.get(from)?.points else 0 } else { 0 }
+  max((regions.get(to)?.points else 0) - freed, 0)
 }
 
 // What a move needs to keep within one limit, or none if the limit doesn't apply to that move.
@@ -139,7 +148,7 @@ fn Book.need(self, move: Move, limit: Limit) -> Need? {
     }
     :eligibility => Need {
       stock: :points(move.bidder),
-      amount: try Positive.of(@extra_points(move)),
+      amount: try Positive.of(move.extra_points(@regions)),
     }
   }
 }
@@ -304,6 +313,8 @@ internal fn Book.apply(edit self, move: Move, blocks: Count) {
     bidder == move.bidder or account == (old @accounts)[bidder]
   }
 
+  claim @accounts[move.bidder].activity
+    <= (old @accounts)[move.bidder].activity + blocks * move.points_taken(@regions)
   claim every at, total in @demand { total == (old @demand)[at] + change_in(at, move, blocks) }
   claim every bidder, account in @accounts {
     every at, held in account.held {

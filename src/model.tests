@@ -89,7 +89,21 @@ fn Model.is_valid(self, bidder: Int, bids: RoundBids) -> Bool {
     if requests.any(other => other.to == request.from) { return false }
   }
 
-  @may_hold(bidder, held[bidder])
+  @may_hold(bidder, held[bidder]) and @has_points_for_switches(bidder, requests)
+}
+
+// If there's an upward switch, those and the additions have to fit with nothing else accepted.
+fn Model.has_points_for_switches(self, bidder: Int, requests: [Request]) -> Bool {
+  upward = requests.filter(it => {
+    it.from != "" and @points(moved(@held, it, 1)[bidder]) > @points(@held[bidder])
+  })
+
+  var held = @held
+  for request in upward + requests.filter(it => it.from == "") {
+    held = moved(held, request, request.blocks)
+  }
+
+  upward.is_empty() or @points(held[bidder]) <= @eligibility[bidder]
 }
 
 // These prices are small enough for floats to order them exactly.
@@ -274,4 +288,8 @@ test "the random auctions are long and varied enough to show something" {
   requests = auctions.flat_map(rounds => rounds.flat_map(round => round))
   expect Limit.all.filter(limit => requests.any(it => it.obstacle == limit))
     == [:supply, :bidder_cap, :eligibility]
+
+  // Many switches are held back, and none by anything but a lack of excess demand.
+  held_back = requests.filter(it => it.from != "" and it.to != "" and it.accepted < it.blocks)
+  expect held_back.size >= 50 and held_back.all(it => it.obstacle == :supply)
 }

@@ -2,9 +2,11 @@
 // sets the prices that follow.
 pub module
 
-import ./book { Book, Limit, Move, change_in }
+part proofs/orders
+
+import ./book { Account, Book, Limit, Move, change_in, is_under }
 import ./queue { Queue }
-import ./rules { Count, Positive, Price }
+import ./rules { Count, Positive, Price, Region }
 
 // The prices that a region can end a round at.
 pub data PriceRange { start: Price, clock: Price } where start <= clock
@@ -119,10 +121,52 @@ pub spec fn Order.leaves_none_unsold(self, book: Book) -> Bool {
 // It's a reduction or a switch, and some of its blocks haven't been let go.
 pub spec fn Order.is_kept_in(self) -> Bool { @move.from is not none and @accepted < @blocks }
 
+// Whether each switch would fit in its bidder's account, whichever other orders were accepted
+// first.
+pub spec fn switches_have_room(orders: [Order], book: Book) -> Bool {
+  opaque
+  every order in orders {
+    book.accounts.get(order.move.bidder) is some(account)
+      and has_room(order.move, orders, account, book.regions)
+  }
+}
+
+pub spec fn has_room(move: Move, orders: [Order], account: Account, regions: [Region]) -> Bool {
+  from = move.from else return true
+  to = move.to else return true
+  region = regions.get(to) else return false
+  most = (account.held.get(to) else 0) + blocks_to_enter(orders, move.bidder, to)
+  from < regions.size
+    and most <= region.supply
+    and is_under(most, region.cap)
+    and if move.points_taken(regions) > 0 {
+      account.activity + points_to_take(orders, move.bidder, regions) <= account.eligibility
+    }
+}
+
+pub spec fn blocks_to_enter(orders: [Order], bidder: Int, region: Int) -> Int {
+  orders.sum(
+    order => if order.move.bidder == bidder and order.move.to is some(to) and to == region {
+      order.blocks - order.accepted
+    } else {
+      0
+    }
+  )
+}
+
+pub spec fn points_to_take(orders: [Order], bidder: Int, regions: [Region]) -> Int {
+  orders.sum(order => if order.move.bidder == bidder {
+    (order.blocks - order.accepted) * order.move.points_taken(regions)
+  } else {
+    0
+  })
+}
+
 // Accepts orders until none can move. Each step takes the first order that can, as far as it can,
 // so an order that had to wait goes ahead of later ones as soon as there's room for it.
 internal fn process(edit book: Book, edit orders: List<Order>) {
   proved require every order in orders { order.accepted == 0 and order.obstacle is none }
+  proved require switches_have_room(orders, book)
   claim terminates
   claim book.has_terms_of(old book)
   claim orders.size == old orders.size
@@ -168,6 +212,8 @@ internal fn process(edit book: Book, edit orders: List<Order>) {
       }
     }
 
+    // Nothing but demand ever stops a switch, so no later order can slip past it.
+    invariant switches_have_room(orders, book)
     invariant has_no_overtaking(orders)
     invariant every order in orders { order.obstacle is none }
 
@@ -177,6 +223,7 @@ internal fn process(edit book: Book, edit orders: List<Order>) {
     take_turn(edit orders, next, edit book, edit queue)
   }
 
+  proof room_allows_each(orders, book)
   for edit order in orders {
     if order.accepted < order.blocks { order.obstacle = book.obstacle(order.move) }
   }
@@ -187,12 +234,19 @@ fn take_turn(edit orders: List<Order>, next: Size, edit book: Book, edit queue: 
   // No order goes ahead of an earlier one that has room.
   proved require next < orders.size and every earlier in orders[..next] { earlier.is_at_rest(book) }
   proved require queue.is_current(book) and next < queue.needs.size and queue.needs[next] is none
+  proved require switches_have_room(orders, book) and has_no_overtaking(orders)
+  claim switches_have_room(orders, book) and has_no_overtaking(orders)
   claim orders[next].is_at_rest(book) and orders[next].is_accounted_for(next, queue, book)
   claim queue.is_current(book) and queue.order_count == old queue.order_count
   claim every other: Int { other == next or queue.treats_alike(other, old queue) }
   claim blocks_left(orders) < blocks_left(old orders)
     or (blocks_left(orders) == blocks_left(old orders)
       and queue.ready_count(book) == (old queue).ready_count(old book))
+
+  proof room_allows_each(orders, book)
+  prove every earlier in orders[..next] {
+    if earlier.is_kept_in() { not book.supply_allows(earlier.move, 1) }
+  }
 
   edit order = orders[next]
   blocks = book.room(order.move, order.blocks - order.accepted)
@@ -203,6 +257,9 @@ fn take_turn(edit orders: List<Order>, next: Size, edit book: Book, edit queue: 
   }
 
   if order.accepted < order.blocks { queue.wait(next, book.shortage(order.move)) }
+  proof if blocks > 0 {
+    room_is_kept(old orders, old book, next, blocks, orders, book)
+  }
 }
 
 spec fn blocks_left(orders: [Order]) -> Int { orders.sum(order => order.blocks - order.accepted) }

@@ -78,6 +78,33 @@ pub spec fn are_valid(
     and range_list(0, regions.size)
         .sum(at => (wanted.get(at) else 0) * (regions.get(at)?.points else 0))
       <= account.eligibility
+    and has_points_for_switches(requests, account, regions)
+}
+
+// With any upward switch, the spare points cover those switches and the additions together.
+spec fn has_points_for_switches(requests: [Request], account: Account, regions: [Region]) -> Bool {
+  if any request in requests { is_upward_switch(request, regions) } {
+    requests.sum(request => points_asked(request, regions))
+      <= account.eligibility - account.activity
+  }
+}
+
+spec fn is_upward_switch(request: Request, regions: [Region]) -> Bool {
+  request.from is not none and points_in(request.to, regions) > points_in(request.from, regions)
+}
+
+// The points of an addition, or the extra points of an upward switch.
+spec fn points_asked(request: Request, regions: [Region]) -> Int {
+  if request.from is none or is_upward_switch(request, regions) {
+    request.blocks * (points_in(request.to, regions) - points_in(request.from, regions))
+  } else {
+    0
+  }
+}
+
+spec fn points_in(name: Text?, regions: [Region]) -> Int {
+  at = regions.find_where(region => region.name == name) else return 0
+  regions[at].points
 }
 
 // Its regions exist, and its price is in the range of the one that it leaves.

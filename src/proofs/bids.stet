@@ -43,3 +43,53 @@ proof fn counts_by_name(orders: [Order], regions: [Region]) {
       and asked_out_of(requests_in(orders, regions), region.name) == sent_out_of(orders, at)
   }
 }
+
+spec fn goes_up(order: Order, regions: [Region]) -> Bool {
+  order.move.from is not none and order.move.points_taken(regions) > 0
+}
+
+spec fn points_needed(orders: [Order], regions: [Region]) -> Int {
+  orders.sum(order => order.blocks * order.move.points_taken(regions))
+}
+
+spec fn has_spare_points(orders: [Order], account: Account, regions: [Region]) -> Bool {
+  if any order in orders { goes_up(order, regions) } {
+    points_needed(orders, regions) <= account.eligibility - account.activity
+  }
+}
+
+proof fn points_by_name(orders: [Order], account: Account, regions: [Region]) {
+  require regions.all_distinct(region => region.name)
+  require every order in orders { is_among(order, regions) }
+  claim has_points_for_switches(requests_in(orders, regions), account, regions)
+    == has_spare_points(orders, account, regions)
+
+  prove every region in regions { points_in(region.name, regions) == region.points }
+  prove every order in orders {
+    is_upward_switch(request_in_order(order, regions), regions) == goes_up(order, regions)
+  }
+
+  prove every order in orders {
+    points_asked(request_in_order(order, regions), regions)
+      == order.blocks * order.move.points_taken(regions)
+  }
+
+  prove requests_in(orders, regions).sum(request => points_asked(request, regions))
+    == points_needed(orders, regions)
+}
+
+proof fn checks_leave_room(orders: [Order], bidder: Int, account: Account, regions: [Region]) {
+  require account.held.size == regions.size, has_spare_points(orders, account, regions)
+  require every order in orders {
+    is_among(order, regions) and order.move.bidder == bidder and order.accepted == 0
+  }
+
+  require every at, region in regions {
+    can_change(account.held[at], sent_into(orders, at), sent_out_of(orders, at), region)
+  }
+
+  claim every order in orders { has_room(order.move, orders, account, regions) }
+
+  prove points_to_take(orders, bidder, regions) == points_needed(orders, regions)
+  prove every at in 0..regions.size { blocks_to_enter(orders, bidder, at) == sent_into(orders, at) }
+}

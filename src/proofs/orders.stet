@@ -1,0 +1,65 @@
+// Why a switch that has room in its bidder's account as a round begins keeps it all round.
+part of orders
+
+// Whatever an accepted block takes from an account, it no longer has to take.
+proof fn room_is_kept(
+  orders: [Order],
+  book: Book,
+  at: Int,
+  blocks: Int,
+  later_orders: [Order],
+  later_book: Book,
+) {
+  require 0 <= at < orders.size, blocks > 0, switches_have_room(orders, book)
+  require later_orders.size == orders.size,
+    later_orders == orders.with_item_at(at, later_orders[at])
+  require later_orders[at].is_same_bid(orders[at])
+  require later_orders[at].accepted == orders[at].accepted + blocks
+  require later_book.has_terms_of(book)
+  require every bidder, account in later_book.accounts {
+    before = book.accounts[bidder]
+    move = orders[at].move
+    if bidder == move.bidder {
+      account.activity <= before.activity + blocks * move.points_taken(book.regions)
+        and every region, held in account.held {
+          held == before.held[region] + change_in(region, move, blocks)
+        }
+    } else {
+      account == before
+    }
+  }
+
+  claim switches_have_room(later_orders, later_book)
+
+  prove every bidder: Int {
+    points_to_take(later_orders, bidder, book.regions)
+      == points_to_take(orders, bidder, book.regions)
+        - if bidder == orders[at].move.bidder {
+          blocks * orders[at].move.points_taken(book.regions)
+        } else {
+          0
+        }
+  }
+}
+
+proof fn room_allows_each(orders: [Order], book: Book) {
+  require switches_have_room(orders, book)
+  claim every order in orders { order.lacks_only_demand(book) }
+
+  prove every order in orders {
+    if order.is_kept_in() {
+      order.move.points_taken(book.regions)
+        <= points_to_take(orders, order.move.bidder, book.regions)
+    }
+  }
+}
+
+// If it's an unfinished switch, its bidder's caps and points allow one more block.
+spec fn Order.lacks_only_demand(self, book: Book) -> Bool {
+  if @is_kept_in() and @move.to is not none { book.account_allows(@move, 1) }
+}
+
+pub proof fn room_survives_sorting(orders: [Order], unsorted: [Order], book: Book) {
+  require is_permutation(orders, unsorted), switches_have_room(unsorted, book)
+  claim switches_have_room(orders, book)
+}
