@@ -1,12 +1,12 @@
 #!/usr/bin/env python3
 # Plays rounds in which many bids wait for each kind of room, and it comes a little at a time. Each
-# takes about a second. To retry every waiting bid whenever some room comes would take minutes.
+# takes seconds. To retry every waiting bid whenever some room comes would take minutes.
 import json
 import os
 import random
 import subprocess
 
-count, time_limit = 100_000, 30
+count, max_supply, time_limit = 100_000, 10_000, 30
 
 
 def add(region, blocks):
@@ -48,16 +48,25 @@ def move_house(name, old_points, new_points, **terms):
     )
 
 
-# Ann leaves north a block at a time, and each block needs one of Bo's to come in from south.
+# Ann leaves each north a block at a time, and each block needs one of Bo's to come in from a south.
+# No more bids can wait in a region than it has blocks, and retries grow with the square of that. So
+# it takes this many pairs of regions to cost as many retries as `count` bids in one line.
 def swap_places():
-    switch = {"type": "switch", "from": "south", "to": "north", "blocks": 1, "price": 106}
+    pairs = [(f"north{at}", f"south{at}") for at in range((count // max_supply) ** 2)]
+    norths = [add(north, max_supply) for north, _ in pairs]
+    souths = [add(south, max_supply) for _, south in pairs]
+    reductions = [reduce(north, 1) for north, _ in pairs]
+    switches = [
+        {"type": "switch", "from": south, "to": north, "blocks": 1, "price": 106}
+        for north, south in pairs
+    ]
     play(
         "reductions wait for demand",
-        [region("north", count), region("south", count)],
-        [{"name": bidder, "eligibility": count} for bidder in ("ann", "bo", "cy")],
+        [region(name, max_supply) for pair in pairs for name in pair],
+        [{"name": it, "eligibility": len(pairs) * max_supply} for it in ("ann", "bo", "cy")],
         [
-            {"ann": [add("north", count)], "bo": [add("south", count)], "cy": [add("south", count)]},
-            {"ann": [reduce("north", 1)] * count, "bo": [switch] * count, "cy": []},
+            {"ann": norths, "bo": souths, "cy": souths},
+            {"ann": reductions * max_supply, "bo": switches * max_supply, "cy": []},
         ],
     )
 
