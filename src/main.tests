@@ -438,3 +438,24 @@ test "an addition may wait for points if no switch is upward" with scenarios {
       """)
   })
 }
+
+// Aster and Birch trade places, and Cedar's one block of excess demand makes them take turns.
+fn run_trade(supply: Positive) -> CommandResult {
+  var rules = rules_for([region("Coast", supply), region("Hills", supply)], supply, supply)
+  rules.bidders.push(Bidder { name: "Cedar", eligibility: 1 })
+  var opening = round_of([add("Coast", supply)], [add("Hills", supply)])
+  opening["Cedar"] = [add("Coast", 1)]
+  var trade =
+    round_of([switch("Coast", "Hills", supply, 101)], [switch("Hills", "Coast", supply, 102)])
+  trade["Cedar"] = []
+  run_auction(rules, [opening, trade])
+}
+
+test "a supply so large that a round might never end is refused" with scenarios {
+  with_example(() => {
+    expect run_trade(each(10_001, 1_000_000_000_000)) == CommandResult {
+      exit_code: 1,
+      stderr: "clock-auction: rules: Coast has more than the 10000 blocks that a region may have\n",
+    }
+  })
+}
