@@ -3,11 +3,6 @@
 ## Open questions
 SPEC.md is silent on these. Each has the answer that the program gives today.
 
-- **How many blocks may a region have?** Any number, and so a round can run for practically ever.
-  Two bidders who trade places between two regions, with one block of excess demand between them,
-  take turns a block at a time: a billion blocks take minutes, and 10^18 thousands of years. A limit
-  on the supply would end that. So would refusing a round after a set number of turns. Either one
-  refuses auctions that are valid today, and the spec gives no number.
 - **What is "their cap"?** Both kinds can be set, and both hold: a region's cap on the blocks that
   any one bidder holds there, and a bidder's cap on its blocks in all regions together.
 - **What is "price order" between a cheap region and a dear one?** Bids are ordered by how far
@@ -32,6 +27,7 @@ SPEC.md is silent on these. Each has the answer that the program gives today.
    round, in the region that it asked to leave, than that bid's price.
 7. Only a lack of excess demand ever holds a switch back.
 8. No block is sold twice, and each winner pays the final price for just the blocks that it holds.
+9. No auction opens with more than 10,000 blocks in a region.
 
 ## Other rules
 - A round is refused as a whole if any bidder's bids are invalid, or if it names an unknown bidder.
@@ -52,6 +48,8 @@ SPEC.md is silent on these. Each has the answer that the program gives today.
 - Every region gets a clock price, even one without excess demand, since bids may bring it some.
 - Names are compared exactly. They can't be blank, or repeat among the regions or the bidders.
 - An unknown or repeated field in a file is refused.
+- Too large a supply is given as the reason before any other for refusing rules. A number above
+  2^63 - 1, in that field as in any, makes the file unreadable instead.
 - Rules whose total points or total opening value exceed 2^63 - 1 are refused. So is a round after
   which the value of all blocks at the next clock prices would.
 - A round after the close is refused. The command prints the rounds before a refused one, and no

@@ -36,6 +36,9 @@ read, and with 3 if output was lost.
 | `activity_percent` | How much of its eligibility a bidder has to use to keep all of it |
 | `seed` | Optional. It decides the draws that break ties |
 
+A region's `supply` may be at most 10,000. Rules with more are refused, and the message names the
+first such region.
+
 **The bids** ([example](example/bids.json)) are a list of rounds. A round has a list of changes under
 each bidder's name. An empty list keeps the bidder's demand, at up to the clock prices. A bidder
 that's left out asks to drop everything at the start prices.
@@ -113,7 +116,7 @@ fn main() {
 **Proved** of the library, for every call that doesn't hit a run-time check (see below):
 
 - An auction opens with nothing held, at the rules' prices and eligibility. Rules are refused just
-  when a name repeats or a total is too large.
+  when a region has more than 10,000 blocks, a name repeats or a total is too large.
 - A round with invalid bids, as NOTES.md and the rule on upward switches define them, is refused. A
   valid round of an open auction is accepted, unless the value of all blocks at one increment above
   the clock prices would exceed 2^63 - 1. A refused round changes nothing.

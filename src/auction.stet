@@ -38,7 +38,7 @@ pub type Auction {
     @book.accounts[at].cap == bidder.cap and @book.accounts[at].eligibility <= bidder.eligibility
   }
 
-  // Bidders may have to take turns a block at a time, so this is what keeps a round short.
+  // Bidders may have to take turns a block at a time, so this is what bounds a round's turns.
   claim every region in @rules.regions { region.supply <= 10_000 }
 
   // An auction only closes once there's a block for everyone who wants one.

@@ -5,7 +5,7 @@ import ./auction { Auction, RoundBids, RoundError }
 import ./bids { Bid }
 import ./helpers { add, reduce, switch }
 import ./report { ending_text, round_text }
-import ./rules { Bidder, Positive, Region, Rules }
+import ./rules { Bidder, Count, Positive, Region, Rules, max_supply }
 
 const quintillion = 1_000_000_000_000_000_000
 
@@ -41,11 +41,17 @@ fn any_size(edit rng: random.Rng) -> Positive {
   Int.max_value() >> rng.below(if rng.chance(0.3) { 3 } else { 63 })
 }
 
+// A number of blocks that's small, or the most that a region may have, or anything up to that.
+fn any_blocks(edit rng: random.Rng) -> Positive {
+  if rng.chance(0.5) { return max_supply }
+  rng.between(1, if rng.chance(0.8) { 3 } else { max_supply })
+}
+
 fn random_rules(edit rng: random.Rng) -> Rules {
   Rules {
     regions: List.filled_by(rng.between(1, 3), at => Region {
       name: "region {at}",
-      supply: any_size(edit rng),
+      supply: if rng.chance(0.1) { any_size(edit rng) } else { any_blocks(edit rng) },
       points: any_size(edit rng),
       opening_price: any_size(edit rng),
       cap: if rng.chance(0.2) { any_size(edit rng) } else { none },
@@ -60,27 +66,31 @@ fn random_rules(edit rng: random.Rng) -> Rules {
   }
 }
 
-// Switches stay small, since opposite ones may have to take turns a block at a time. Huge ones are
-// valid too, and NOTES.md has the open question of how to limit them.
-fn random_bid(edit rng: random.Rng, auction: Auction) -> Bid {
+fn random_bid(edit rng: random.Rng, auction: Auction, held: [Count]) -> Bid {
   regions = auction.rules.regions
   from = rng.below(regions.size)
   to = regions[rng.below(regions.size)]
   price = rng.between(auction.ranges[from].start, auction.ranges[from].clock)
+
+  // Few switches would be valid by chance, so some move just what the bidder holds.
+  if held[from] > 0 and rng.chance(0.7) {
+    return switch(regions[from].name, to.name, min(held[from], to.supply), price)
+  }
+
   match rng.below(4) {
     0 => add(to.name, to.supply)
     1 => add(to.name, any_size(edit rng))
     2 => reduce(regions[from].name, any_size(edit rng), price)
-    else => switch(regions[from].name, to.name, rng.between(1, 3), price)
+    else => switch(regions[from].name, to.name, any_blocks(edit rng), price)
   }
 }
 
 // Keeps the random bids that the library doesn't refuse.
 fn random_round(edit rng: random.Rng, auction: Auction) -> RoundBids {
   var bids = RoundBids.of(auction.rules.bidders, bidder => (bidder.name, []))
-  for bidder in auction.rules.bidders {
-    for _ in 0..rng.below(6) {
-      bids[bidder.name].push(random_bid(edit rng, auction))
+  for at, bidder in auction.rules.bidders {
+    for _ in 0..rng.below(if auction.rounds_played == 0 { 8 } else { 20 }) {
+      bids[bidder.name].push(random_bid(edit rng, auction, auction.book.accounts[at].held))
       var trial = copy auction
       _ = trial.play(bids) catch _ { _ = bids[bidder.name].pop() }
     }
@@ -91,13 +101,18 @@ fn random_round(edit rng: random.Rng, auction: Auction) -> RoundBids {
 
 type Ending = rules_refused | prices_too_high | still_open | closed_at_once | closed_later
 
-fn play_out(seed: Int) -> Ending {
+// Adds the size of each switch that was played to `switched`.
+fn play_out(seed: Int, edit switched: List<Int>) -> Ending {
   var rng = random.new(seed)
   var auction = Auction.new(random_rules(edit rng)) catch _ { return :rules_refused }
   while auction.rounds_played < 8 and not auction.is_closed {
     played = auction.play(random_round(edit rng, auction)) catch problem {
       expect problem == RoundError.prices_too_high
       return :prices_too_high
+    }
+
+    for order in played.orders {
+      if order.move.from is not none and order.move.to is not none { switched.push(order.blocks) }
     }
 
     expect round_text(auction.rules, played).starts_with("Round {auction.rounds_played}\n")
@@ -109,10 +124,13 @@ fn play_out(seed: Int) -> Ending {
 }
 
 test "an auction with huge numbers is played or refused, and never overflows" (seed: Int) {
-  _ = play_out(seed)
+  var switched = List<Int>()
+  _ = play_out(seed, edit switched)
 }
 
-test "the huge auctions end in every way" {
-  endings = List.filled_by(2000, seed => play_out(seed))
+test "the huge auctions end in every way, and have switches as large as a region" {
+  var switched = List<Int>()
+  endings = List.filled_by(2000, seed => play_out(seed, edit switched))
   expect Ending.all.all(ending => endings.count(it => it == ending) >= 20)
+  expect switched.count(blocks => blocks == max_supply) >= 10
 }

@@ -459,3 +459,44 @@ test "a supply so large that a round might never end is refused" with scenarios 
     }
   })
 }
+
+test "bidders can trade places at the largest supply" with scenarios {
+  with_example(() => {
+    played = run_trade(10_000)
+    expect played.exit_code == 0 and played.stdout.ends_with("""
+      Round 2
+
+      Bidder  Bid                                      Accepted  Held back by
+      Aster   switch 10000 from Coast to Hills at 101     10000
+      Birch   switch 10000 from Hills to Coast at 102     10000
+
+      Region  Supply  Demand  Price
+      Coast    10000   10001    110
+      Hills    10000   10000    102
+
+      Bidder  Activity  Eligibility  Accepted demand
+      Aster      10000        10000  10000 in Hills
+      Birch      10000        10000  10000 in Coast
+      Cedar          1            1  1 in Coast
+
+      Waiting for the bids of round 3
+
+      Region  Start price  Clock price
+      Coast           110          121
+      Hills           102          113
+
+
+      """)
+  })
+}
+
+test "the region that's named is the first with too many blocks" with scenarios {
+  with_example(() => {
+    rules = rules_for([region("Coast", 10_000), region("Hills", 10_001)], 4, 4)
+    write_file("rules", json.encode(rules))
+    expect run_command("rules") == CommandResult {
+      exit_code: 1,
+      stderr: "clock-auction: rules: Hills has more than the 10000 blocks that a region may have\n",
+    }
+  })
+}

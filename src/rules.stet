@@ -11,9 +11,13 @@ pub type Name = Text where not it.is_blank(), "can't be blank"
 // A whole number of currency units. It's never 0, since no percentage would raise that.
 pub type Price = Positive
 
+// Bidders who trade places may have to take turns a block at a time, so a round's time grows with
+// it.
+pub const max_supply = 10_000
+
 pub data Region is Json {
   name: Name,
-  supply: Positive,  // How many identical blocks are for sale.
+  supply: Positive,  // How many identical blocks are for sale, up to `max_supply`.
   points: Positive,  // The eligibility points that each block takes up.
   opening_price: Price,
   cap: Count? = none,  // The most blocks that any one bidder may hold here.
@@ -34,6 +38,7 @@ pub data Rules is Json {
 }
 
 pub type RulesError =
+  | too_many_blocks(region: Text)
   | repeated_region(Text)
   | repeated_bidder(Text)
   | too_many_points
@@ -42,6 +47,8 @@ pub type RulesError =
 pub RulesError is Shown {
   fn text(self) -> Text {
     match self {
+      :too_many_blocks(region) =>
+        "{region} has more than the {max_supply} blocks that a region may have"
       :repeated_region(name) => "two regions are named {name}"
       :repeated_bidder(name) => "two bidders are named {name}"
       :too_many_points => "the points add up to more than {Int.max_value()}"
@@ -50,10 +57,15 @@ pub RulesError is Shown {
   }
 }
 
-// Refuses names that would be ambiguous, and totals that wouldn't fit in an Int. No demand can
-// exceed the bidders' points, and no request can use more than the regions' points.
+// Refuses too large a supply, names that would be ambiguous, and totals that wouldn't fit in an
+// Int. No demand can exceed the bidders' points, and no request can use more than the regions'
+// points.
 pub fn Rules.validate(self) fails RulesError {
   claim succeeds == @is_valid()
+
+  if @regions.first_where(region => region.supply > max_supply) is some(region) {
+    fail RulesError.too_many_blocks(region.name)
+  }
 
   if first_repeat(@regions.map(region => region.name)) is some(name) {
     fail RulesError.repeated_region(name)
@@ -75,6 +87,7 @@ pub fn Rules.validate(self) fails RulesError {
 
 pub spec fn Rules.is_valid(self) -> Bool {
   @has_distinct_names()
+    and (every region in @regions { region.supply <= 10_000 })
     and @bidders.sum(bidder => bidder.eligibility) <= Int.max_value()
     and total_for(@regions, @regions.map(region => region.points)) <= Int.max_value()
     and total_for(@regions, @regions.map(region => region.opening_price)) <= Int.max_value()

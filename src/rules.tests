@@ -11,6 +11,15 @@ test "names have to differ" {
   expect rules_for([north], [ann, ann]).validate() fails RulesError.repeated_bidder("ann")
 }
 
+test "the first region with more than 10,000 blocks is refused, even if a total is too large too" {
+  full = Region { ..north, supply: 10_000 }
+  rules_for([full], [ann]).validate()
+
+  supply = each(10_001, Int.max_value())
+  over = ["south", "east"].map(name => Region { ..north, name, supply })
+  expect rules_for([full] + over, [ann]).validate() fails RulesError.too_many_blocks("south")
+}
+
 test "totals have to fit in an Int" {
   half = Int.max_value() / 2
   rules_for([Region { ..north, points: half, opening_price: half }], [ann]).validate()
