@@ -1,20 +1,7 @@
 # Notes
 
 ## Open questions
-SPEC.md is silent on these. Each has the answer that the program gives today.
-
-- **What is "their cap"?** Both kinds can be set, and both hold: a region's cap on the blocks that
-  any one bidder holds there, and a bidder's cap on its blocks in all regions together.
-- **What is "price order" between a cheap region and a dear one?** Bids are ordered by how far
-  their price lies from their region's start price towards its clock price. By the bare amount, a
-  cheap region's bids would always go first.
-- **What does silence mean?** A bidder that hands in nothing for a round asks to drop all its
-  blocks at the start prices, so that it's never bound to a rise that it didn't agree to.
-- **Has a bidder held back if it bid all its points, but its bids weren't all accepted?** Yes. Only
-  accepted demand counts as activity, so it loses the idle points for good. The alternative is to
-  count what it asked for, which would let it keep points by bids that it knows can't be accepted.
-- **May two opposite switches trade places where neither region has excess demand?** No. Bids are
-  accepted one at a time, and either one alone would leave blocks unsold.
+None.
 
 ## Rules that must always hold
 1. A withdrawal never leaves a wanted block unsold: a reduction or a switch is accepted only as far
@@ -30,6 +17,16 @@ SPEC.md is silent on these. Each has the answer that the program gives today.
 9. No auction opens with more than 10,000 blocks in a region.
 
 ## Other rules
+- Both kinds of cap hold: a region's cap on the blocks that any one bidder holds there, and a
+  bidder's cap on its blocks in all regions together.
+- Price order goes by how far a bid's price lies from its region's start price towards its clock
+  price, and not by the bare amount.
+- Silence asks to drop everything at the start prices, so a bidder that hands in nothing is never
+  bound to a rise that it didn't agree to.
+- Only accepted demand counts as activity. A bidder that bid all its points, but whose bids weren't
+  all accepted, can lose the idle ones for good.
+- Opposite switches don't trade places where neither region has excess demand. Bids are accepted one
+  at a time, and either one alone would leave blocks unsold.
 - A round is refused as a whole if any bidder's bids are invalid, or if it names an unknown bidder.
 - A bidder's bids are invalid if they name an unknown region, have a price outside the round's
   range, give up more than it holds, or both raise and lower its demand in one region.
