@@ -158,12 +158,13 @@ range. The checks on the rules and the bids are meant to refuse such input first
 tested, by random auctions with small numbers and with numbers up to 2^63 - 1.
 
 An auction with 400 regions, 60 bidders and 42 rounds takes under a second, and one with 8,000
-regions and 80 bidders about 6 s and 500 MB. Memory grows with the regions times the bidders.
+regions and 80 bidders about 5 s and 500 MB. Memory grows with the regions times the bidders.
 
-Two kinds of round are slow, and both need far more blocks in a region than a real auction has.
-[NOTES.md](NOTES.md) asks whether to limit them.
+Two kinds of round are slower than their size suggests, and both need thousands of bids to matter.
 
 - Bidders who trade places, by switches or by reductions and additions, may have to take turns a
-  block at a time. That costs about a second for each 5 million turns, without any limit.
-- Switches that wait for both demand and points are all tried again whenever those come by turns.
-  With 4,000 separate switches out of one region, that can take 15 s, and it grows with the square.
+  block at a time. A bid moves at most 10,000 blocks, so that costs 1 or 2 ms for each bid. Two
+  bidders who trade 10,000 blocks in each of 2,000 pairs of regions take 5 s, from files of 1 MB.
+- Additions that wait for both their bidder's cap and its points are all tried again whenever those
+  come by turns. With 4,000 such additions among one bidder's 20,000 bids, that takes 8 s, and it
+  grows with the square. The limit on a region's supply doesn't bound this.
