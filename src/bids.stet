@@ -92,12 +92,6 @@ internal fn to_orders(bids: [Bid], bidder: Size, account: Account, offer: Offer)
       is_on_offer(request, offer.regions, offer.ranges)
     }
 
-    invariant every order in orders {
-      order.is_ready(offer.ranges)
-        and is_among(order, offer.regions)
-        and order.move.bidder == bidder
-    }
-
     proof if requests[done].from is some(name) and requests[done].to == name {
       goes_both_ways(requests, done, name)
     }

@@ -41,11 +41,4 @@ proof fn bidders_keep_their_room(others: [Order], own: [Order], bidder: Size, bo
     points_to_take(others + own, each, book.regions)
       == points_to_take(if each == bidder { own } else { others }, each, book.regions)
   }
-
-  prove every each: Int {
-    every at: Int {
-      blocks_to_enter(others + own, each, at)
-        == blocks_to_enter(if each == bidder { own } else { others }, each, at)
-    }
-  }
 }

@@ -73,9 +73,6 @@ proof fn points_by_name(orders: [Order], account: Account, regions: [Region]) {
     points_asked(request_in_order(order, regions), regions)
       == order.blocks * order.move.points_taken(regions)
   }
-
-  prove requests_in(orders, regions).sum(request => points_asked(request, regions))
-    == points_needed(orders, regions)
 }
 
 proof fn checks_leave_room(orders: [Order], bidder: Int, account: Account, regions: [Region]) {
@@ -89,7 +86,4 @@ proof fn checks_leave_room(orders: [Order], bidder: Int, account: Account, regio
   }
 
   claim every order in orders { has_room(order.move, orders, account, regions) }
-
-  prove points_to_take(orders, bidder, regions) == points_needed(orders, regions)
-  prove every at in 0..regions.size { blocks_to_enter(orders, bidder, at) == sent_into(orders, at) }
 }

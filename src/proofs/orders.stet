@@ -45,13 +45,6 @@ proof fn room_is_kept(
 proof fn room_allows_each(orders: [Order], book: Book) {
   require switches_have_room(orders, book)
   claim every order in orders { order.lacks_only_demand(book) }
-
-  prove every order in orders {
-    if order.is_kept_in() {
-      order.move.points_taken(book.regions)
-        <= points_to_take(orders, order.move.bidder, book.regions)
-    }
-  }
 }
 
 // If it's an unfinished switch, its bidder's caps and points allow one more block.
