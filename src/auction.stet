@@ -12,9 +12,9 @@ import ./bids {
 }
 import ./book { Account, Book, held_in }
 import ./orders {
-  Order, PriceRange, has_no_overtaking, is_sooner, is_stably_sorted, is_stopping_price, net_change,
-  posted_prices, prices_are_fair, process, sort_by_price, switches_have_room, has_room,
-  room_survives_sorting, blocks_to_enter, points_to_take,
+  Order, PriceRange, has_no_overtaking, has_room, is_sooner, is_stably_sorted, is_stopping_price,
+  net_change, points_to_take, posted_prices, prices_are_fair, process, room_survives_sorting,
+  sort_by_price, switches_have_room,
 }
 import ./rules {
   Count, Positive, Price, Region, Rules, RulesError, clock_price, next_eligibility, raised_once,

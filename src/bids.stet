@@ -5,7 +5,7 @@ part requests, proofs/bids
 
 import json { Json }
 import ./book { Account, Move, holding_limit, is_under, is_within_limits }
-import ./orders { Order, PriceRange, blocks_to_enter, has_room, points_to_take }
+import ./orders { Order, PriceRange, has_room }
 import ./rules { Count, Positive, Price, Region }
 
 // A change of demand. Whatever a bidder's bids leave alone, it still wants up to the clock price.

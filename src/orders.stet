@@ -131,6 +131,7 @@ pub spec fn switches_have_room(orders: [Order], book: Book) -> Bool {
   }
 }
 
+// Orders that free blocks or points count for nothing here, since they may be held back.
 pub spec fn has_room(move: Move, orders: [Order], account: Account, regions: [Region]) -> Bool {
   from = move.from else return true
   to = move.to else return true
@@ -144,7 +145,7 @@ pub spec fn has_room(move: Move, orders: [Order], account: Account, regions: [Re
     }
 }
 
-pub spec fn blocks_to_enter(orders: [Order], bidder: Int, region: Int) -> Int {
+spec fn blocks_to_enter(orders: [Order], bidder: Int, region: Int) -> Int {
   orders.sum(
     order => if order.move.bidder == bidder and order.move.to is some(to) and to == region {
       order.blocks - order.accepted

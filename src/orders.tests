@@ -18,6 +18,7 @@ fn leave(bidder: Size, from: Size, blocks: Positive, price: Price, to: Size? = n
 // Both regions have 2 blocks of 1 point, and each bidder has 2 points.
 fn book_holding(take additions: List<Order>) -> Book {
   require additions.all(order => order.accepted == 0 and order.obstacle is none)
+  require additions.all(order => order.move.from is none and order.move.bidder <= cy)
 
   var book = Book.new(
     ["north", "south"].map(name => Region { name, supply: 2, points: 1, opening_price: 1 }),

@@ -11,8 +11,7 @@ pub type Name = Text where not it.is_blank(), "can't be blank"
 // A whole number of currency units. It's never 0, since no percentage would raise that.
 pub type Price = Positive
 
-// Bidders who trade places may have to take turns a block at a time, so a round's time grows with
-// it.
+// Without a limit, bidders who trade places a block at a time could keep a round going for years.
 pub const max_supply = 10_000
 
 pub data Region is Json {
