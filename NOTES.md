@@ -1,7 +1,9 @@
 # Notes
 
 ## Open questions
-None.
+- A plan is refused if "its values total more than 2^63 - 1". Is that the plan's values, or one
+  region's? We add up all that the plan lists, in every region and even beyond the supply, since
+  that also keeps its Worth within the limit.
 
 ## Rules that must always hold
 1. A withdrawal never leaves a wanted block unsold: a reduction or a switch is accepted only as far
@@ -15,14 +17,19 @@ None.
 7. Only a lack of excess demand ever holds a switch back.
 8. No block is sold twice, and each winner pays the final price for just the blocks that it holds.
 9. No auction opens with more than 10,000 blocks in a region.
+10. A bidder that only ever bids by its plan never owes more than its budget, or more for a block
+    than its value, whatever its rivals do.
+11. A plan's bids are never invalid, even after hand-written rounds.
+12. When every bidder has a plan, the auction closes, unless a round is refused because prices grow
+    too high.
 
 ## Other rules
 - Both kinds of cap hold: a region's cap on the blocks that any one bidder holds there, and a
   bidder's cap on its blocks in all regions together.
 - Price order goes by how far a bid's price lies from its region's start price towards its clock
   price, and not by the bare amount.
-- Silence asks to drop everything at the start prices, so a bidder that hands in nothing is never
-  bound to a rise that it didn't agree to.
+- Silence asks to drop everything at the start prices, so a bidder that hands in nothing and has no
+  plan is never bound to a rise that it didn't agree to.
 - Only accepted demand counts as activity. A bidder that bid all its points, but whose bids weren't
   all accepted, can lose the idle ones for good.
 - Opposite switches don't trade places where neither region has excess demand. Bids are accepted one
@@ -51,3 +58,13 @@ None.
   which the value of all blocks at the next clock prices would.
 - A round after the close is refused. The command prints the rounds before a refused one, and no
   outcome.
+- A plan needs `values`, but they may be empty, as may a region's list. Equal values don't rise.
+  Values beyond a region's supply or cap are allowed, and never bid for.
+- Every file is read before anything is refused, and the rules are checked before the plans. Of
+  several bad plans, the first in the file is named.
+- A plan that has nothing to change hands in an empty list, so it isn't silent and has no row.
+- A plan doesn't bind written bids. If those leave a bidder owing more than its budget, its plan
+  chooses nothing, and asks to give up every block at the start price.
+- Play only goes on by itself with `--plans`. It then does so even if the file has no plans, so long
+  as no bidder has any eligibility left.
+- A round that plans play is refused like a written one if prices grow too high.
