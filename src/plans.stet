@@ -2,7 +2,7 @@
 pub module
 
 import json { Json }
-import ./rules { Name, Positive, Rules }
+import ./rules { Count, Name, Positive, Rules }
 
 pub data Plan is Json {
   // Under a region's name, what its first, second and later blocks are worth. Any others are worth
@@ -37,6 +37,15 @@ pub PlanError is Shown {
 pub type CheckedPlan {
   pub readonly values: List<List<Positive>>,  // For each region, in the order of the rules.
   pub readonly budget: Positive?,
+}
+
+// What a region's nth block is worth, counting from 1.
+internal fn CheckedPlan.value(self, region: Size, nth: Positive) -> Count {
+  @values[region].get(nth - 1) else 0
+}
+
+internal fn CheckedPlan.can_afford(self, amount: i128) -> Bool {
+  if @budget is some(budget) { amount <= budget } else { true }
 }
 
 // Each bidder's plan, or none if it has none, in the order of the rules.

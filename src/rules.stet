@@ -150,6 +150,11 @@ pub spec fn raised_once(price: Int, increment_percent: Int) -> Int {
   (price * (100 + increment_percent)).ceil_div(100)
 }
 
+// The same for code, where the result may not fit in an Int.
+internal fn add_increment(price: Price, increment_percent: Positive) -> i128 {
+  price + (i128(price) * increment_percent + 99) / 100
+}
+
 // The highest price of a round that starts at `start`, or none if it doesn't fit in an Int.
 internal fn clock_price(start: Price, increment_percent: Positive) -> Price? {
   spec exact = raised_once(start, increment_percent)
@@ -161,7 +166,7 @@ internal fn clock_price(start: Price, increment_percent: Positive) -> Price? {
     (clock - start - 1) * 100 < start * increment_percent <= (clock - start) * 100
   }
 
-  clock = start + (i128(start) * increment_percent + 99) / 100
+  clock = add_increment(start, increment_percent)
   if clock > Int.max_value() { none } else { Int(clock) }
 }
 

@@ -1,0 +1,88 @@
+import ./helpers { plan_of }
+import ./plans { Plan, check_plans }
+import ./rules { Bidder, Region }
+
+// One bidder in two regions, where prices run from 100 to 110 unless a test changes them.
+data Scene {
+  north: Region = Region { name: "north", supply: 3, points: 1, opening_price: 1 },
+  south: Region = Region { name: "south", supply: 3, points: 1, opening_price: 1 },
+  range: PriceRange = PriceRange { start: 100, clock: 110 },
+  increment_percent: Positive = 10,
+  held: List<Count> = [0, 0],
+  eligibility: Count = 100,
+  cap: Count? = none,
+}
+
+fn Scene.rules(self) -> Rules {
+  Rules {
+    regions: [@north, @south],
+    bidders: [Bidder { name: "ann", eligibility: @eligibility, cap: @cap }],
+    increment_percent: @increment_percent,
+    activity_percent: 80,
+  }
+}
+
+fn Scene.account(self) -> Account {
+  activity = @held[0] * @north.points + @held[1] * @south.points
+  Account { held: @held, blocks: @held.sum(), activity, eligibility: @eligibility, cap: @cap }
+}
+
+fn Scene.checked(self, take plan: Plan) -> CheckedPlan {
+  check_plans(Map.of_pairs([("ann", plan)]), @rules())[0] else panic("ann has a plan")
+}
+
+fn Scene.chosen(self, take plan: Plan) -> List<Count> {
+  var risk = Risk.new(@held, [@range, @range])
+  choose_blocks(@checked(plan), @account(), @rules(), [@range, @range], edit risk)
+}
+
+test "a block is chosen if it's worth at least its clock price" {
+  expect Scene {}.chosen(plan_of([("north", [200, 110, 109])])) == [2, 0]
+}
+
+test "choices keep within the supply, both caps and eligibility" {
+  plan = plan_of([("north", [300, 300, 300, 300]), ("south", [200, 200])])
+  expect Scene {}.chosen(plan) == [3, 2]
+  expect Scene { north: Region { ..Scene {}.north, cap: 1 } }.chosen(plan) == [1, 2]
+  expect Scene { cap: 4 }.chosen(plan) == [3, 1]
+  expect Scene { eligibility: 2 }.chosen(plan) == [2, 0]
+}
+
+test "the best surplus per point goes first, and a tie goes to the earlier region" {
+  scene = Scene { north: Region { ..Scene {}.north, points: 3 }, cap: 1 }
+  expect scene.chosen(plan_of([("south", [120]), ("north", [139])])) == [0, 1]
+  expect scene.chosen(plan_of([("south", [120]), ("north", [140])])) == [1, 0]
+}
+
+test "surpluses are compared exactly, however large" {
+  huge = 1_000_000_000_000_000_000
+  scene = Scene {
+    north: Region { ..Scene {}.north, points: huge },
+    south: Region { ..Scene {}.south, points: huge + 1 },
+    eligibility: huge + 1,
+  }
+
+  expect scene.chosen(plan_of([("north", [109 + huge]), ("south", [110 + huge])])) == [0, 1]
+}
+
+test "a block that doesn't fit is passed over for a later one that does" {
+  scene = Scene { north: Region { ..Scene {}.north, points: 3 }, eligibility: 4 }
+  expect scene.chosen(plan_of([("north", [900, 900]), ("south", [120, 120])])) == [1, 1]
+}
+
+test "the budget has to cover what's held, which may not be let go" {
+  (budget, chosen) = each((309, 0), (310, 1))
+  expect Scene { held: [0, 2] }.chosen(plan_of([("north", [500])], budget)) == [chosen, 0]
+}
+
+test "the budget has to cover a rise in each earlier choice, rounded up block by block" {
+  scene = Scene { range: PriceRange { start: 101, clock: 101 } }
+  (budget, chosen) = each((112 + 112 + 100, 2), (112 + 112 + 101, 3))
+  expect scene.chosen(plan_of([("north", [500, 500, 500])], budget)) == [chosen, 0]
+}
+
+test "having no budget isn't the same as having the largest" {
+  scene = Scene { increment_percent: Int.max_value() }
+  expect scene.chosen(plan_of([("north", [500, 500, 500])])) == [3, 0]
+  expect scene.chosen(plan_of([("north", [500, 500, 500])], Int.max_value())) == [1, 0]
+}
