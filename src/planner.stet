@@ -1,8 +1,26 @@
 // Works out what a plan bids in one round.
+import ./bids { Addition, Bid, Reduction }
 import ./book { Account, holding_limit }
 import ./orders { PriceRange }
 import ./plans { CheckedPlan }
-import ./rules { Count, Positive, Rules, add_increment }
+import ./rules { Count, Positive, Price, Rules, add_increment }
+
+// A plan's bids for the next round, region by region.
+internal fn plan_bids(
+  plan: CheckedPlan,
+  account: Account,
+  rules: Rules,
+  ranges: [PriceRange],
+) -> List<Bid> {
+  var risk = Risk.new(account.held, ranges), bids = List<Bid>()
+  chosen = choose_blocks(plan, account, rules, ranges, edit risk)
+  for at, region in rules.regions {
+    market = Market { at, name: region.name, range: ranges[at] }
+    bids.append(market.bids(plan, account.held[at], chosen[at], edit risk))
+  }
+
+  bids
+}
 
 // The most that a bidder could owe after this round. Nothing lowers it, since a reduction may be
 // held back. It fits in an Int because the auction keeps all blocks at their clock prices in one.
@@ -78,4 +96,42 @@ fn choose_blocks(
   }
 
   chosen
+}
+
+// One region, as it's offered in this round.
+data Market { at: Size, name: Str, range: PriceRange }
+
+// The bids that lead from the blocks that are held to those that were chosen.
+fn Market.bids(self, plan: CheckedPlan, held: Count, chosen: Count, edit risk: Risk) -> List<Bid> {
+  if chosen > held {
+    return [:add(Addition { region: @name, blocks: chosen - held })]
+  }
+
+  var reductions = List<Reduction>()
+  for kept in reverse chosen..held {
+    nth = kept + 1
+    price = @exit_price(plan, nth, risk)
+    risk.raise(@at, nth * price)
+
+    // An earlier block's price is never lower, so equal prices come together.
+    if edit reductions.last() is some(last) and last.price == price {
+      last.blocks += 1
+    } else {
+      reductions.push(Reduction { region: @name, blocks: 1, price })
+    }
+  }
+
+  reductions.map(reduction => :reduce(reduction))
+}
+
+// The price at which to give up the nth block. If that's held back, the bidder may owe this price
+// for each of n blocks.
+fn Market.exit_price(self, plan: CheckedPlan, nth: Positive, risk: Risk) -> Price {
+  var price: Int = min(@range.clock, plan.value(@at, nth))
+  if plan.budget is some(budget) {
+    if risk.total > budget { return @range.start }
+    price = min(price, (budget - risk.total + risk.by_region[@at]) / nth)
+  }
+
+  max(price, @range.start)
 }

@@ -1,4 +1,4 @@
-import ./helpers { plan_of }
+import ./helpers { add, plan_of, reduce }
 import ./plans { Plan, check_plans }
 import ./rules { Bidder, Region }
 
@@ -85,4 +85,40 @@ test "having no budget isn't the same as having the largest" {
   scene = Scene { increment_percent: Int.max_value() }
   expect scene.chosen(plan_of([("north", [500, 500, 500])])) == [3, 0]
   expect scene.chosen(plan_of([("north", [500, 500, 500])], Int.max_value())) == [1, 0]
+}
+
+fn Scene.bids(self, take plan: Plan) -> List<Bid> {
+  plan_bids(@checked(plan), @account(), @rules(), [@range, @range])
+}
+
+test "a plan adds what it lacks in one bid, and leaves alone what it still wants" {
+  plan = plan_of([("south", [900, 900, 900]), ("north", [200, 200])])
+  expect Scene { held: [0, 1] }.bids(plan) == [add("north", 2), add("south", 2)]
+  expect Scene { held: [2, 3] }.bids(plan) == []
+}
+
+test "blocks are given up last first, at their values, with one bid for each price" {
+  expect Scene { held: [3, 3] }.bids(plan_of([("north", [107, 103, 103]), ("south", [200, 99])]))
+    == [reduce("north", 2, 103), reduce("north", 1, 107), reduce("south", 2, 100)]
+}
+
+test "a block that gives way to a better one is given up at the clock price" {
+  expect Scene { held: [1, 0], cap: 1 }.bids(plan_of([("north", [200]), ("south", [300])]))
+    == [reduce("north", 1, 110), add("south", 1)]
+}
+
+test "a reduction's price is one that the budget covers for every block up to it" {
+  expect Scene { held: [3, 0] }.bids(plan_of([("north", [109, 109, 109])], budget: 314))
+    == [reduce("north", 1, 104), reduce("north", 2, 109)]
+}
+
+test "an earlier region's reductions use up the budget first" {
+  expect Scene { held: [1, 1] }.bids(plan_of([("north", [106]), ("south", [109])], budget: 208))
+    == [reduce("north", 1, 106), reduce("south", 1, 102)]
+}
+
+test "a bidder that already owes more than its budget gives up everything at the start prices" {
+  expect Scene { held: [3, 0] }.bids(
+    plan_of([("north", [500, 500]), ("south", [500])], budget: 299)
+  ) == [reduce("north", 3, 100)]
 }
