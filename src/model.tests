@@ -5,7 +5,9 @@ import ./bids { Bid }
 import ./book { Limit }
 import ./helpers { add, reduce, switch }
 import ./orders { Order }
-import ./rules { Bidder, Region, Rules }
+import ./plans { Plan, Plans }
+import ./rehearsal { Rehearsal }
+import ./rules { Bidder, Positive, Region, Rules }
 
 // Regions go by name here. "" stands for none.
 data Request {
@@ -292,4 +294,139 @@ test "the random auctions are long and varied enough to show something" {
   // Many switches are held back, and none by anything but a lack of excess demand.
   held_back = requests.filter(it => it.from != "" and it.to != "" and it.accepted < it.blocks)
   expect held_back.size >= 50 and held_back.all(it => it.obstacle == :supply)
+}
+
+data Block { region: Region, nth: Int }
+
+fn worth_of(plan: Plan, region: Str, nth: Int) -> Int {
+  (plan.values.get(region) else return 0).get(nth - 1) else 0
+}
+
+fn is_in_budget(plan: Plan, amount: Int) -> Bool { amount <= (plan.budget else amount) }
+
+fn raised(take risk: Map<Text, Int>, region: Str, amount: Int) -> Map<Text, Int> {
+  risk[region] = max(risk[region], amount)
+  risk
+}
+
+// Lists every block, goes down the whole list, and then tries every price for each reduction.
+fn Model.planned_bids(self, bidder: Int, plan: Plan) -> List<Bid> {
+  var risk = Map<Text, Int>(), counts = Map<Text, Int>(), listed = List<Block>()
+  for region in @rules.regions {
+    risk[region.name] = @held[bidder][region.name] * @price[region.name]
+    counts[region.name] = 0
+    for at, value in plan.values.get(region.name) else [] {
+      if value >= @clock[region.name] { listed.push(Block { region, nth: at + 1 }) }
+    }
+  }
+
+  // No block takes more than 3 points, so sixths are exact.
+  listed.sort_by(
+    it => (@clock[it.region.name] - worth_of(plan, it.region.name, it.nth)) * 6 / it.region.points
+  )
+
+  var chosen = List<Text>()
+  for block in listed {
+    name = block.region.name
+    var more = copy counts
+    more[name] += 1
+    at_risk = raised(risk, name, more[name] * @clock[name])
+    later = chosen.sum(it => (@clock[it] * (100 + @rules.increment_percent)).ceil_div(100))
+    if @may_hold(bidder, more)
+        and is_in_budget(plan, at_risk.values().sum())
+        and is_in_budget(plan, @clock[name] + later) {
+      chosen.push(name)
+      counts = more
+      risk = at_risk
+    }
+  }
+
+  var bids = List<Bid>()
+  for name, held in @held[bidder] {
+    if counts[name] > held { bids.push(add(name, counts[name] - held)) }
+
+    var prices = List<Int>()
+    for nth in reverse counts[name] + 1..held + 1 {
+      var best = @price[name]
+      for price in @price[name]..=@clock[name] {
+        total = raised(risk, name, nth * price).values().sum()
+        if price <= worth_of(plan, name, nth) and is_in_budget(plan, total) { best = price }
+      }
+
+      risk = raised(risk, name, nth * best)
+      prices.push(best)
+    }
+
+    for price in Set.of(prices) {
+      bids.push(reduce(name, prices.count(it => it == price), price))
+    }
+  }
+
+  bids
+}
+
+// Values are coarse, so that they often tie, and may go on beyond the supply.
+fn random_plan(edit rng: random.Rng, rules: Rules) -> Plan {
+  var values = Map<Text, List<Positive>>()
+  for region in reverse rules.regions {
+    if rng.chance(0.2) { continue }
+    listed: List<Positive> =
+      List.filled_by(rng.below(6), _ => max(region.opening_price + 6 * rng.between(-1, 8), 1))
+    values[region.name] = listed.sorted().reversed()
+  }
+
+  Plan { values, budget: if rng.chance(0.6) { rng.between(1, 300) } else { none } }
+}
+
+// Some bidders only ever bid by their plans, and the others often bid at random instead. Returns
+// the requests of the plans that have a budget.
+fn compare_plans(seed: Int) -> List<Request> {
+  var rng = random.new(seed), plans = Plans(), faithful = Set<Text>()
+  rules = random_rules(edit rng)
+  for bidder in rules.bidders {
+    if rng.chance(0.1) { continue }
+    plans[bidder.name] = random_plan(edit rng, rules)
+    if rng.chance(0.6) { faithful.add(bidder.name) }
+  }
+
+  var rehearsal = Rehearsal.new(rules, plans), model = Model.new(rules), requests = List<Request>()
+  while rehearsal.auction.rounds_played < 30 and not rehearsal.auction.is_closed {
+    var trial = copy rehearsal.auction
+    var written = model.random_round(edit rng, edit trial)
+    written.retain((name, _) => not plans.has(name) or (not faithful.has(name) and rng.chance(0.5)))
+
+    var bids = copy written
+    for at, bidder in rules.bidders {
+      if written.has(bidder.name) { continue }
+      bids[bidder.name] = model.planned_bids(at, plans.get(bidder.name) else continue)
+      expect model.is_valid(at, bids)
+    }
+
+    played = rehearsal.play(written)
+    queue = model.play(bids, played.report.draw)
+    expect played.report.orders.map(order => as_request(order, rules.regions)) == queue
+    expect played.by_plan == rules.bidders.map(it => bids.has(it.name) and not written.has(it.name))
+
+    for at, bidder in rules.bidders {
+      if not faithful.has(bidder.name) { continue }
+      plan = plans[bidder.name]
+      own = model.held[at]
+      expect is_in_budget(plan, own.map((name, blocks) => blocks * model.price[name]).sum())
+      expect own.all((name, nth) => nth == 0 or model.price[name] <= worth_of(plan, name, nth))
+      if plan.budget is not none { requests.extend(queue.filter(it => it.bidder == at)) }
+    }
+  }
+
+  requests
+}
+
+test "plans bid as they do in the model, within their budgets and values" (seed: Int) {
+  _ = compare_plans(seed)
+}
+
+test "the random plans' reductions and additions are often held back" {
+  requests = List.filled_by(1500, seed => compare_plans(seed)).flat_map(each => each)
+  expect requests.count(it => it.obstacle == :supply) >= 100
+  expect requests.count(it => it.obstacle == :eligibility) >= 10
+  expect requests.count(it => it.from != "" and it.blocks > 1) >= 50
 }

@@ -1,0 +1,46 @@
+// An auction in which plans bid for the bidders that hand in nothing.
+pub module
+
+import ./auction { Auction, RoundBids, RoundError, RoundReport }
+import ./planner { plan_bids }
+import ./plans { CheckedPlan, PlanError, Plans, check_plans }
+import ./rules { Rules, RulesError }
+
+pub type Rehearsal {
+  pub readonly auction: Auction,
+  pub readonly plans: List<CheckedPlan?>,  // For each bidder.
+}
+
+pub data PlayedRound {
+  report: RoundReport,
+  by_plan: List<Bool>,  // For each bidder, whether its plan bid for it.
+}
+
+// Opens an auction. Any number of its bidders may have a plan.
+pub fn Rehearsal.new(take rules: Rules, plans: Plans) -> Rehearsal fails RulesError | PlanError {
+  auction = Auction.new(rules)
+  checked = check_plans(plans, auction.rules)
+  Rehearsal { auction, plans: checked }
+}
+
+// Plays one round. A bidder that's left out of it bids by its plan, or is silent if it has none.
+pub fn Rehearsal.play(edit self, written: RoundBids) -> PlayedRound fails RoundError {
+  by_plan = List.filled_by(
+    @plans.size,
+    at => @plans[at] is not none and not written.has(@auction.rules.bidders[at].name),
+  )
+  bids = @with_planned_bids(written)
+  PlayedRound { report: @auction.play(bids), by_plan }
+}
+
+fn Rehearsal.with_planned_bids(self, written: RoundBids) -> RoundBids {
+  var bids = written
+  for at, bidder in @auction.rules.bidders {
+    if @plans[at] is some(plan) and not written.has(bidder.name) {
+      account = @auction.book.accounts[at]
+      bids[bidder.name] = plan_bids(plan, account, @auction.rules, @auction.ranges)
+    }
+  }
+
+  bids
+}

@@ -1,0 +1,52 @@
+import ./helpers { add, plan_of }
+import ./rules { Bidder, Count, Region }
+
+fn rules_for(eligibility_of_cy: Count = 1) -> Rules {
+  Rules {
+    regions: [Region { name: "north", supply: 2, points: 1, opening_price: 100 }],
+    bidders: [
+      Bidder { name: "ann", eligibility: 2 },
+      Bidder { name: "bo", eligibility: 2 },
+      Bidder { name: "cy", eligibility: eligibility_of_cy },
+    ],
+    increment_percent: 10,
+    activity_percent: 50,
+  }
+}
+
+// Ann and Bo have plans, and Cy has none.
+fn two_plans() -> Plans {
+  Map.of_pairs([("ann", plan_of([("north", [200, 125])])), ("bo", plan_of([("north", [150])]))])
+}
+
+test "a named bidder bids as written, and one that's left out by its plan" {
+  var rehearsal = Rehearsal.new(rules_for(), two_plans())
+  first = rehearsal.play(Map.of_pairs([("bo", [add("north", 2)]), ("cy", [add("north", 1)])]))
+  expect first.by_plan == [true, false, false]
+  expect first.report.accounts.map(account => account.blocks) == [2, 2, 1]
+
+  // Ann's plan has nothing to change, which isn't silence. Bo's would give up a block.
+  second = rehearsal.play(Map.of_pairs([("bo", [])]))
+  expect second.by_plan == [true, false, false]
+  expect second.report.accounts.map(account => account.blocks) == [2, 2, 0]
+
+  third = rehearsal.play(Map())
+  expect third.by_plan == [true, true, false]
+  expect third.report.accounts.map(account => account.blocks) == [2, 1, 0]
+}
+
+test "a refused round changes nothing" {
+  var rehearsal = Rehearsal.new(rules_for(), two_plans())
+  before = copy rehearsal
+  expect rehearsal.play(Map.of_pairs([("bo", [add("north", 3)])])) fails RoundError.bad_bids(
+    "bo",
+    _,
+  )
+  expect rehearsal == before
+}
+
+test "the rules are checked before the plans" {
+  plans: Plans = Map.of_pairs([("di", plan_of([]))])
+  expect Rehearsal.new(rules_for(), plans) fails PlanError { bidder: "di", .. }
+  expect Rehearsal.new(rules_for(Int.max_value()), plans) fails RulesError.too_many_points
+}
