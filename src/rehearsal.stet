@@ -44,3 +44,17 @@ fn Rehearsal.with_planned_bids(self, written: RoundBids) -> RoundBids {
 
   bids
 }
+
+// Plays on to the close if no bids need to be written, and passes on each round as it's played.
+pub fn Rehearsal.play_on<E>(edit self, on_round: fn(PlayedRound) fails E) fails E | RoundError {
+  while not @auction.is_closed and not @needs_written_bids() { on_round(@play(RoundBids())) }
+}
+
+// Whether any bidder has some eligibility left, but no plan.
+pub fn Rehearsal.needs_written_bids(self) -> Bool {
+  for at, account in @auction.book.accounts {
+    if account.eligibility > 0 and @plans[at] is none { return true }
+  }
+
+  false
+}

@@ -50,3 +50,33 @@ test "the rules are checked before the plans" {
   expect Rehearsal.new(rules_for(), plans) fails PlanError { bidder: "di", .. }
   expect Rehearsal.new(rules_for(Int.max_value()), plans) fails RulesError.too_many_points
 }
+
+fn Rehearsal.prices_played_on(edit self) -> List<Int> {
+  var prices = List<Int>()
+  @play_on(played => prices.push(played.report.prices[0]))
+  prices
+}
+
+test "play goes on to the close if every bidder has a plan or no eligibility" {
+  var rehearsal = Rehearsal.new(rules_for(eligibility_of_cy: 0), two_plans())
+  expect rehearsal.prices_played_on() == [100, 110, 121, 125] and rehearsal.auction.is_closed
+  expect rehearsal.prices_played_on() == []
+}
+
+test "play waits for a bidder without a plan until its eligibility is gone" {
+  var rehearsal = Rehearsal.new(rules_for(), two_plans())
+  expect rehearsal.prices_played_on() == []
+
+  _ = rehearsal.play(Map.of_pairs([("cy", [add("north", 1)])]))
+  expect rehearsal.prices_played_on() == []
+
+  _ = rehearsal.play(Map())
+  expect rehearsal.prices_played_on() == [121, 125] and rehearsal.auction.is_closed
+}
+
+test "play stops at a round whose prices grow too high" {
+  plan = plan_of([("north", [Int.max_value() / 2, Int.max_value() / 2])])
+  var rehearsal = Rehearsal.new(rules_for(0), Map.of_pairs([("ann", plan), ("bo", plan)]))
+  expect rehearsal.prices_played_on() fails RoundError.prices_too_high
+  expect rehearsal.auction.rounds_played > 400 and not rehearsal.auction.is_closed
+}
