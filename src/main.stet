@@ -2,18 +2,21 @@ import cli
 import io
 import json { Json }
 import system
-import ./auction { Auction, RoundBids }
+import ./auction { RoundBids, RoundError }
+import ./plans { PlanError, Plans }
+import ./rehearsal { PlayedRound, Rehearsal }
 import ./report
-import ./rules { Rules }
+import ./rules { Rules, RulesError }
 
 // Plays the rounds of a clock auction, and reports each one. It ends with the winners, or with the
 // next round's prices if the auction is still open.
 data Options {
-  rules: cli.File,  // a JSON file with the regions, the bidders and the percentages
-  bids: cli.File?,  // a JSON file with a list of the rounds so far
+  rules: cli.File,   // a JSON file with the regions, the bidders and the percentages
+  bids: cli.File?,   // a JSON file with a list of the rounds so far
+  plans: cli.File?,  // a JSON file with plans, which bid for the bidders that a round leaves out
 }
 
-Options is cli.Cli { rules as "RULES", bids as "BIDS" }
+Options is cli.Cli { rules as "RULES", bids as "BIDS", plans as "--plans FILE" }
 
 // Each case holds the message for the user.
 type Failure = refused(Text) | unreadable(Text)
@@ -38,13 +41,28 @@ fn run() {
 
   rules = read_json<Rules>(options.rules)
   rounds = if options.bids is some(file) { read_json<List<RoundBids>>(file) } else { [] }
-  var auction = Auction.new(rules) catch e { fail Failure.refused("{options.rules}: {e}") }
-  for at, bids in rounds {
-    played = auction.play(bids) catch e { fail Failure.refused("round {at + 1}: {e}") }
-    io.write_stdout(report.round_text(auction.rules, played))
+  plans = if options.plans is some(file) { read_json<Plans>(file) } else { Plans() }
+  var rehearsal = Rehearsal.new(rules, plans) catch e {
+    fail Failure.refused(match e {
+      RulesError(problem) => "{options.rules}: {problem}"
+      PlanError(problem) => "{options.plans else panic("there are plans")}: {problem}"
+    })
   }
 
-  io.write_stdout(report.ending_text(auction))
+  {
+    for bids in rounds { print_round(rules, rehearsal.play(bids)) }
+
+    // Without plans, even an auction in which nobody can bid waits for its next round.
+    if options.plans is not none { rehearsal.play_on(played => print_round(rules, played)) }
+  } catch RoundError(e) {
+    fail Failure.refused("round {rehearsal.auction.rounds_played + 1}: {e}")
+  }
+
+  io.write_stdout(report.ending_text(rehearsal.auction))
+}
+
+fn print_round(rules: Rules, played: PlayedRound) {
+  io.write_stdout(report.round_text(rules, played.report, played.by_plan))
 }
 
 fn report_error(exit_code: u8, message: Str) -> u8 {

@@ -500,3 +500,130 @@ test "the region that's named is the first with too many blocks" with scenarios 
     }
   })
 }
+
+// There's only a file of bids if there are rounds.
+fn run_plans(rules: Rules, plans: Str, rounds: List<RoundBids> = []) -> CommandResult {
+  write_file("rules", json.encode(rules))
+  write_file("bids", json.encode(rounds))
+  write_file("plans", plans)
+  run_command(if rounds.is_empty() { "rules --plans plans" } else { "rules bids --plans plans" })
+}
+
+test "a bad plan is refused before any round, and its bidder is named" with scenarios {
+  (plans, message) = each(
+    (
+      `{"Aster": {"values": {"Coast": [1500, 1500]}}, "Birch": {"values": {"Coast": [1200, 1300]}}}`,
+      "Birch: its values in Coast rise",
+    ),
+    (
+      `{"Aster": {"values": {"Coast": [1500]}}, "Cedar": {"values": {"Cost": [1200]}}}`,
+      "Cedar: there's no region named Cost",
+    ),
+    (`{"Oak": {"values": {}}}`, "there's no bidder named Oak"),
+    (
+      `{"Aster": {"values": {"Coast": [9223372036854775807, 1]}}}`,
+      "Aster: its values add up to more than {largest}",
+    ),
+  )
+
+  var rules = rules_for([Region { ..region("Coast", 2), opening_price: 1000 }], 2, 2)
+  rules.bidders.push(Bidder { name: "Cedar", eligibility: 1 })
+  var opening = round_of([add("Coast", 1)], [])
+  opening["Cedar"] = []
+  with_example(() => {
+    expect run_plans(rules, plans, [opening])
+      == CommandResult { exit_code: 1, stderr: "clock-auction: plans: {message}\n" }
+  })
+}
+
+test "plans are read as strictly as the other files" with scenarios {
+  (plan, message) = each(
+    (`{"budget": 5}`, ".values: is needed"),
+    (`{"values": {"Coast": [5, 0]}}`, ".values.Coast[1]: must be at least 1"),
+    (`{"values": {"Coast": [1.5]}}`, ".values.Coast[0]: must be a whole number"),
+    (`{"values": {"Coast": [5], "Coast": [4]}}`, ".values.Coast: appears twice"),
+    (`{"values": {}, "budget": 0}`, ".budget: must be at least 1"),
+    (
+      `{"values": {}, "budgets": 5}`,
+      ".budgets: line 1: budgets isn't allowed here. Did you mean budget?",
+    ),
+    (`{"values": {}}, "Aster": {"values": {}}`, ": appears twice"),
+  )
+
+  with_example(() => {
+    expect run_plans(rules_for([region("Coast", 2)], 2, 2), "\{\"Aster\": {plan}}")
+      == CommandResult { exit_code: 2, stderr: "clock-auction: plans: Aster{message}\n" }
+  })
+}
+
+test "play only goes on by itself with --plans" with scenarios {
+  with_example(() => {
+    expect run_plans(rules_for([region("Coast", 2)], 0, 0), `{}`).stdout.contains("Closed after 1")
+    expect run_command("rules").stdout.starts_with("Waiting for the bids of round 1\n")
+  })
+}
+
+test "a round that plans play is refused if the next prices wouldn't fit" with scenarios {
+  plan = `{"values": {"Coast": [9223372036854775807]}}`
+  rules = Rules { ..rules_for([region("Coast", 1)], 1, 1), increment_percent: 1_000_000_000_000 }
+  with_example(() => {
+    refused = run_plans(rules, "\{\"Aster\": {plan}, \"Birch\": {plan}}")
+    expect refused.exit_code == 1
+    expect refused.stdout.starts_with("Round 1\n") and not refused.stdout.contains("Round 2\n")
+    expect refused.stderr
+      == "clock-auction: round 2: the next prices of all blocks would add up to more than {largest}\n"
+  })
+}
+
+test "an operator faces a planned rival round by round" with scenarios {
+  rules = Rules {
+    regions: [Region { name: "Coast", supply: 2, points: 1, opening_price: 1000 }],
+    bidders: [Bidder { name: "Aster", eligibility: 2 }, Bidder { name: "Birch", eligibility: 2 }],
+    increment_percent: 10,
+    activity_percent: 80,
+    seed: 1,
+  }
+
+  plans = """
+    \{
+      "Birch": \{"values": \{"Coast": [1500, 1150]}}
+    }
+    """
+  rounds: List<RoundBids> = [
+    Map.of_pairs([("Aster", [add("Coast", 2)])]),
+    Map.of_pairs([("Aster", [])]),
+  ]
+  with_example(() => {
+    played = run_plans(rules, plans, rounds)
+    expect played.exit_code == 0 and played.stdout == """
+      Round 1
+
+      Bidder  Bid                       Accepted  Held back by
+      Birch   add 2 to Coast (by plan)         2
+      Aster   add 2 to Coast                   2
+
+      Region  Supply  Demand  Price
+      Coast        2       4  1,000
+
+      Bidder  Activity  Eligibility  Accepted demand
+      Aster          2            2  2 in Coast
+      Birch          2            2  2 in Coast
+
+      Round 2
+
+      Region  Supply  Demand  Price
+      Coast        2       4  1,100
+
+      Bidder  Activity  Eligibility  Accepted demand
+      Aster          2            2  2 in Coast
+      Birch          2            2  2 in Coast
+
+      Waiting for the bids of round 3
+
+      Region  Start price  Clock price
+      Coast         1,100        1,210
+
+
+      """
+  })
+}

@@ -405,9 +405,9 @@ fn compare_plans(seed: Int) -> List<Request> {
     played = rehearsal.play(written)
     queue = model.play(bids, played.report.draw)
     expect played.report.orders.map(order => as_request(order, rules.regions)) == queue
-    expect played.by_plan == rules.bidders.map(it => bids.has(it.name) and not written.has(it.name))
 
     for at, bidder in rules.bidders {
+      expect played.by_plan.has(at) == (plans.has(bidder.name) and not written.has(bidder.name))
       if not faithful.has(bidder.name) { continue }
       plan = plans[bidder.name]
       own = model.held[at]

@@ -13,7 +13,7 @@ pub type Rehearsal {
 
 pub data PlayedRound {
   report: RoundReport,
-  by_plan: List<Bool>,  // For each bidder, whether its plan bid for it.
+  by_plan: Set<Size>,  // The bidders whose plans bid for them.
 }
 
 // Opens an auction. Any number of its bidders may have a plan.
@@ -25,24 +25,22 @@ pub fn Rehearsal.new(take rules: Rules, plans: Plans) -> Rehearsal fails RulesEr
 
 // Plays one round. A bidder that's left out of it bids by its plan, or is silent if it has none.
 pub fn Rehearsal.play(edit self, written: RoundBids) -> PlayedRound fails RoundError {
-  by_plan = List.filled_by(
-    @plans.size,
-    at => @plans[at] is not none and not written.has(@auction.rules.bidders[at].name),
-  )
-  bids = @with_planned_bids(written)
+  (bids, by_plan) = @add_planned_bids(written)
   PlayedRound { report: @auction.play(bids), by_plan }
 }
 
-fn Rehearsal.with_planned_bids(self, written: RoundBids) -> RoundBids {
-  var bids = written
+// All of a round's bids, and the bidders whose plans made theirs.
+fn Rehearsal.add_planned_bids(self, written: RoundBids) -> (RoundBids, Set<Size>) {
+  var bids = written, by_plan = Set<Size>()
   for at, bidder in @auction.rules.bidders {
     if @plans[at] is some(plan) and not written.has(bidder.name) {
       account = @auction.book.accounts[at]
       bids[bidder.name] = plan_bids(plan, account, @auction.rules, @auction.ranges)
+      by_plan.add(at)
     }
   }
 
-  bids
+  (bids, by_plan)
 }
 
 // Plays on to the close if no bids need to be written, and passes on each round as it's played.

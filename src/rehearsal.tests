@@ -22,16 +22,16 @@ fn two_plans() -> Plans {
 test "a named bidder bids as written, and one that's left out by its plan" {
   var rehearsal = Rehearsal.new(rules_for(), two_plans())
   first = rehearsal.play(Map.of_pairs([("bo", [add("north", 2)]), ("cy", [add("north", 1)])]))
-  expect first.by_plan == [true, false, false]
+  expect first.by_plan.keys() == [0]
   expect first.report.accounts.map(account => account.blocks) == [2, 2, 1]
 
   // Ann's plan has nothing to change, which isn't silence. Bo's would give up a block.
   second = rehearsal.play(Map.of_pairs([("bo", [])]))
-  expect second.by_plan == [true, false, false]
+  expect second.by_plan.keys() == [0]
   expect second.report.accounts.map(account => account.blocks) == [2, 2, 0]
 
   third = rehearsal.play(Map())
-  expect third.by_plan == [true, true, false]
+  expect third.by_plan.keys() == [0, 1]
   expect third.report.accounts.map(account => account.blocks) == [2, 1, 0]
 }
 

@@ -6,13 +6,14 @@ import ./book { Limit }
 import ./orders { Order }
 import ./rules { Count, Rules }
 
-pub fn round_text(rules: Rules, report: RoundReport) -> Text {
+// `by_plan` lists the bidders whose plans bid for them.
+pub fn round_text(rules: Rules, report: RoundReport, by_plan: Set<Size> = Set()) -> Text {
   bids = section(
     ["Bidder", "Bid", "Accepted", "Held back by"],
     [:left, :left, :right],
     report.orders.map(order => [
       rules.bidders[order.move.bidder].name,
-      describe_order(rules, order),
+      describe_order(rules, order, by_plan.has(order.move.bidder)),
       "{order.accepted}",
       if order.obstacle is some(limit) { describe_limit(limit) } else { "" },
     ]),
@@ -90,7 +91,7 @@ fn section(take headings: List<Text>, alignments: [unicode.Align], rows: [List<T
   unicode.format_table(lines, alignments) + "\n"
 }
 
-fn describe_order(rules: Rules, order: Order) -> Text {
+fn describe_order(rules: Rules, order: Order, is_by_plan: Bool) -> Text {
   verb = if order.move.from is none {
     "add"
   } else if order.move.to is none {
@@ -104,6 +105,7 @@ fn describe_order(rules: Rules, order: Order) -> Text {
   if order.move.to is some(to) { text += " to {rules.regions[to].name}" }
   if order.price is some(price) { text += " at {price.with_commas()}" }
   if order.is_implied { text += " (handed in nothing)" }
+  if is_by_plan { text += " (by plan)" }
   text
 }
 
