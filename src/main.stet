@@ -58,7 +58,7 @@ fn run() {
     fail Failure.refused("round {rehearsal.auction.rounds_played + 1}: {e}")
   }
 
-  io.write_stdout(report.ending_text(rehearsal.auction))
+  io.write_stdout(report.ending_text(rehearsal.auction) + report.scores_text(rehearsal))
 }
 
 fn print_round(rules: Rules, played: PlayedRound) {

@@ -627,3 +627,201 @@ test "an operator faces a planned rival round by round" with scenarios {
       """
   })
 }
+
+test "a file without any plans leaves the report as it is" with scenarios {
+  with_example(() => {
+    write_file("plans", `{}`)
+    expect run_command("rules bids --plans plans")
+      == CommandResult { stdout: example_report.utf8_lossy() }
+  })
+}
+
+test "plans play to the close, and each gets a worth and a gain" with scenarios {
+  rules = Rules {
+    regions: [Region { name: "Coast", supply: 2, points: 1, opening_price: 1000 }],
+    bidders: [
+      Bidder { name: "Aster", eligibility: 2 },
+      Bidder { name: "Birch", eligibility: 2 },
+      Bidder { name: "Cedar", eligibility: 1 },
+    ],
+    increment_percent: 10,
+    activity_percent: 80,
+    seed: 1,
+  }
+
+  plans = """
+    \{
+      "Cedar": \{"values": \{"Coast": [5000]}, "budget": 1150},
+      "Aster": \{"values": \{"Coast": [1500, 1200]}},
+      "Birch": \{"values": \{"Coast": [1000, 1000]}}
+    }
+    """
+  with_example(() => {
+    played = run_plans(rules, plans)
+    expect played.exit_code == 0 and played.stdout == """
+      Round 1
+
+      Bidder  Bid                       Accepted  Held back by
+      Cedar   add 1 to Coast (by plan)         1
+      Birch   add 2 to Coast (by plan)         2
+      Aster   add 2 to Coast (by plan)         2
+
+      Region  Supply  Demand  Price
+      Coast        2       5  1,000
+
+      Bidder  Activity  Eligibility  Accepted demand
+      Aster          2            2  2 in Coast
+      Birch          2            2  2 in Coast
+      Cedar          1            1  1 in Coast
+
+      Round 2
+
+      Bidder  Bid                                     Accepted  Held back by
+      Birch   reduce 2 from Coast at 1,000 (by plan)         2
+
+      Region  Supply  Demand  Price
+      Coast        2       3  1,100
+
+      Bidder  Activity  Eligibility  Accepted demand
+      Aster          2            2  2 in Coast
+      Birch          0            0  none
+      Cedar          1            1  1 in Coast
+
+      Round 3
+
+      Bidder  Bid                                     Accepted  Held back by
+      Cedar   reduce 1 from Coast at 1,150 (by plan)         1
+      Aster   reduce 1 from Coast at 1,200 (by plan)         0  no excess demand
+
+      Region  Supply  Demand  Price
+      Coast        2       2  1,150
+
+      Bidder  Activity  Eligibility  Accepted demand
+      Aster          2            2  2 in Coast
+      Birch          0            0  none
+      Cedar          0            0  none
+
+      Closed after 3 rounds
+
+      Winner   Pays  Blocks
+      Aster   2,300  2 in Coast
+
+      Revenue  2,300
+      Unsold   none
+
+      Bidder  Worth  Gain
+      Aster   2,700   400
+      Birch       0     0
+      Cedar       0     0
+
+      """
+  })
+}
+
+test "a plan takes over from written bids, and its gain may be negative" with scenarios {
+  rules = Rules {
+    regions: [
+      Region { name: "Coast", supply: 2, points: 1, opening_price: 1000 },
+      Region { name: "Hills", supply: 2, points: 1, opening_price: 600 },
+    ],
+    bidders: [
+      Bidder { name: "Aster", eligibility: 3 },
+      Bidder { name: "Birch", eligibility: 2 },
+      Bidder { name: "Cedar", eligibility: 1 },
+    ],
+    increment_percent: 10,
+    activity_percent: 80,
+    seed: 1,
+  }
+
+  plans = """
+    \{
+      "Aster": \{"values": \{"Coast": [1300]}},
+      "Birch": \{"values": \{"Coast": [1400, 1250]}}
+    }
+    """
+  rounds: List<RoundBids> = [
+    Map.of_pairs([("Aster", [add("Coast", 1), add("Hills", 2)]), ("Cedar", [add("Coast", 1)])]),
+    Map.of_pairs([("Birch", [])]),
+  ]
+  with_example(() => {
+    played = run_plans(rules, plans, rounds)
+    expect played.exit_code == 0 and played.stdout == """
+      Round 1
+
+      Bidder  Bid                       Accepted  Held back by
+      Cedar   add 1 to Coast                   1
+      Birch   add 2 to Coast (by plan)         2
+      Aster   add 1 to Coast                   1
+      Aster   add 2 to Hills                   2
+
+      Region  Supply  Demand  Price
+      Coast        2       4  1,000
+      Hills        2       2    600
+
+      Bidder  Activity  Eligibility  Accepted demand
+      Aster          3            3  1 in Coast, 2 in Hills
+      Birch          2            2  2 in Coast
+      Cedar          1            1  1 in Coast
+
+      Round 2
+
+      Bidder  Bid                                               Accepted  Held back by
+      Cedar   reduce 1 from Coast at 1,000 (handed in nothing)         1
+      Aster   reduce 2 from Hills at 600 (by plan)                     0  no excess demand
+
+      Region  Supply  Demand  Price
+      Coast        2       3  1,100
+      Hills        2       2    600
+
+      Bidder  Activity  Eligibility  Accepted demand
+      Aster          3            3  1 in Coast, 2 in Hills
+      Birch          2            2  2 in Coast
+      Cedar          0            0  none
+
+      Round 3
+
+      Bidder  Bid                                   Accepted  Held back by
+      Aster   reduce 2 from Hills at 600 (by plan)         0  no excess demand
+
+      Region  Supply  Demand  Price
+      Coast        2       3  1,210
+      Hills        2       2    600
+
+      Bidder  Activity  Eligibility  Accepted demand
+      Aster          3            3  1 in Coast, 2 in Hills
+      Birch          2            2  2 in Coast
+      Cedar          0            0  none
+
+      Round 4
+
+      Bidder  Bid                                     Accepted  Held back by
+      Aster   reduce 2 from Hills at 600 (by plan)           0  no excess demand
+      Birch   reduce 1 from Coast at 1,250 (by plan)         1
+      Aster   reduce 1 from Coast at 1,300 (by plan)         0  no excess demand
+
+      Region  Supply  Demand  Price
+      Coast        2       2  1,250
+      Hills        2       2    600
+
+      Bidder  Activity  Eligibility  Accepted demand
+      Aster          3            3  1 in Coast, 2 in Hills
+      Birch          1            1  1 in Coast
+      Cedar          0            0  none
+
+      Closed after 4 rounds
+
+      Winner   Pays  Blocks
+      Aster   2,450  1 in Coast, 2 in Hills
+      Birch   1,250  1 in Coast
+
+      Revenue  3,700
+      Unsold   none
+
+      Bidder  Worth    Gain
+      Aster   1,300  -1,150
+      Birch   1,400     150
+
+      """
+  })
+}

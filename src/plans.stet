@@ -44,6 +44,16 @@ internal fn CheckedPlan.value(self, region: Size, nth: Positive) -> Count {
   @values[region].get(nth - 1) else 0
 }
 
+// What these blocks are worth together, given how many there are in each region.
+internal fn CheckedPlan.worth(self, held: [Count]) -> Count {
+  var total: Count = 0
+  for region, values in @values {
+    total += values.first_items(held[region]).sum(value => Int(value))
+  }
+
+  total
+}
+
 internal fn CheckedPlan.can_afford(self, amount: i128) -> Bool {
   if @budget is some(budget) { amount <= budget } else { true }
 }

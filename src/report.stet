@@ -4,6 +4,7 @@ import unicode
 import ./auction { Auction, Outcome, RoundReport }
 import ./book { Limit }
 import ./orders { Order }
+import ./rehearsal { Rehearsal }
 import ./rules { Count, Rules }
 
 // `by_plan` lists the bidders whose plans bid for them.
@@ -80,6 +81,20 @@ fn outcome_text(rules: Rules, outcome: Outcome) -> Text {
   )
 
   winners + totals
+}
+
+// A blank line and a table of how the plans did, or nothing if there are none or it's still open.
+pub fn scores_text(rehearsal: Rehearsal) -> Text {
+  scores = rehearsal.scores() else return ""
+  if scores.is_empty() { return "" }
+
+  var lines: List<List<Text>> = [["Bidder", "Worth", "Gain"]]
+  for score in scores {
+    name = rehearsal.auction.rules.bidders[score.bidder].name
+    lines.push([name, score.worth.with_commas(), score.gain.with_commas()])
+  }
+
+  "\n" + unicode.format_table(lines, [:left, :right, :right])
 }
 
 // A table and a blank line, or nothing if it has no rows.
