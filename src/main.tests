@@ -825,3 +825,266 @@ test "a plan takes over from written bids, and its gain may be negative" with sc
       """
   })
 }
+
+test "plans choose by surplus per point, within caps and eligibility" with scenarios {
+  rules = Rules {
+    regions: [
+      Region { name: "Coast", supply: 1, points: 3, opening_price: 300 },
+      Region { name: "Hills", supply: 3, points: 1, opening_price: 100, cap: 2 },
+      Region { name: "Plain", supply: 2, points: 1, opening_price: 100 },
+    ],
+    bidders: [
+      Bidder { name: "Aster", eligibility: 4 },
+      Bidder { name: "Birch", eligibility: 3 },
+      Bidder { name: "Cedar", eligibility: 4, cap: 1 },
+    ],
+    increment_percent: 20,
+    activity_percent: 50,
+    seed: 1,
+  }
+
+  plans = """
+    \{
+      "Aster": \{"values": \{"Coast": [480], "Hills": [170, 155, 155], "Plain": [130]}},
+      "Birch": \{"values": \{"Coast": [600]}},
+      "Cedar": \{"values": \{"Plain": [150, 150], "Hills": [150]}}
+    }
+    """
+  with_example(() => {
+    played = run_plans(rules, plans)
+    expect played.exit_code == 0 and played.stdout == """
+      Round 1
+
+      Bidder  Bid                       Accepted  Held back by
+      Cedar   add 1 to Hills (by plan)         1
+      Birch   add 1 to Coast (by plan)         1
+      Aster   add 1 to Coast (by plan)         1
+      Aster   add 1 to Hills (by plan)         1
+
+      Region  Supply  Demand  Price
+      Coast        1       2    300
+      Hills        3       2    100
+      Plain        2       0    100
+
+      Bidder  Activity  Eligibility  Accepted demand
+      Aster          4            4  1 in Coast, 1 in Hills
+      Birch          3            3  1 in Coast
+      Cedar          1            2  1 in Hills
+
+      Round 2
+
+      Region  Supply  Demand  Price
+      Coast        1       2    360
+      Hills        3       2    100
+      Plain        2       0    100
+
+      Bidder  Activity  Eligibility  Accepted demand
+      Aster          4            4  1 in Coast, 1 in Hills
+      Birch          3            3  1 in Coast
+      Cedar          1            2  1 in Hills
+
+      Round 3
+
+      Bidder  Bid                                   Accepted  Held back by
+      Aster   add 1 to Hills (by plan)                     1
+      Aster   add 1 to Plain (by plan)                     1
+      Aster   reduce 1 from Coast at 432 (by plan)         1
+
+      Region  Supply  Demand  Price
+      Coast        1       1    432
+      Hills        3       3    100
+      Plain        2       1    100
+
+      Bidder  Activity  Eligibility  Accepted demand
+      Aster          3            4  2 in Hills, 1 in Plain
+      Birch          3            3  1 in Coast
+      Cedar          1            2  1 in Hills
+
+      Closed after 3 rounds
+
+      Winner  Pays  Blocks
+      Aster    300  2 in Hills, 1 in Plain
+      Birch    432  1 in Coast
+      Cedar    100  1 in Hills
+
+      Revenue  832
+      Unsold   1 in Plain
+
+      Bidder  Worth  Gain
+      Aster     455   155
+      Birch     600   168
+      Cedar     150    50
+
+      """
+  })
+}
+
+test "a plan leaves room in its budget for next round's rise" with scenarios {
+  rules = Rules {
+    regions: [
+      Region { name: "Coast", supply: 3, points: 1, opening_price: 100 },
+      Region { name: "Hills", supply: 1, points: 1, opening_price: 100 },
+    ],
+    bidders: [Bidder { name: "Aster", eligibility: 4 }, Bidder { name: "Birch", eligibility: 3 }],
+    increment_percent: 10,
+    activity_percent: 50,
+    seed: 1,
+  }
+
+  plans = """
+    \{
+      "Aster": \{"values": \{"Coast": [300, 290], "Hills": [200]}, "budget": 345},
+      "Birch": \{"values": \{"Coast": [400, 125], "Hills": [400]}}
+    }
+    """
+  with_example(() => {
+    played = run_plans(rules, plans)
+    expect played.exit_code == 0 and played.stdout == """
+      Round 1
+
+      Bidder  Bid                       Accepted  Held back by
+      Birch   add 2 to Coast (by plan)         2
+      Birch   add 1 to Hills (by plan)         1
+      Aster   add 2 to Coast (by plan)         2
+      Aster   add 1 to Hills (by plan)         1
+
+      Region  Supply  Demand  Price
+      Coast        3       4    100
+      Hills        1       2    100
+
+      Bidder  Activity  Eligibility  Accepted demand
+      Aster          3            4  2 in Coast, 1 in Hills
+      Birch          3            3  2 in Coast, 1 in Hills
+
+      Round 2
+
+      Bidder  Bid                                   Accepted  Held back by
+      Aster   reduce 1 from Hills at 110 (by plan)         1
+
+      Region  Supply  Demand  Price
+      Coast        3       4    110
+      Hills        1       1    110
+
+      Bidder  Activity  Eligibility  Accepted demand
+      Aster          2            4  2 in Coast
+      Birch          3            3  2 in Coast, 1 in Hills
+
+      Round 3
+
+      Region  Supply  Demand  Price
+      Coast        3       4    121
+      Hills        1       1    110
+
+      Bidder  Activity  Eligibility  Accepted demand
+      Aster          2            4  2 in Coast
+      Birch          3            3  2 in Coast, 1 in Hills
+
+      Round 4
+
+      Bidder  Bid                                   Accepted  Held back by
+      Birch   reduce 1 from Coast at 125 (by plan)         1
+
+      Region  Supply  Demand  Price
+      Coast        3       3    125
+      Hills        1       1    110
+
+      Bidder  Activity  Eligibility  Accepted demand
+      Aster          2            4  2 in Coast
+      Birch          2            3  1 in Coast, 1 in Hills
+
+      Closed after 4 rounds
+
+      Winner  Pays  Blocks
+      Aster    250  2 in Coast
+      Birch    235  1 in Coast, 1 in Hills
+
+      Revenue  485
+      Unsold   none
+
+      Bidder  Worth  Gain
+      Aster     590   340
+      Birch     800   565
+
+      """
+  })
+}
+
+test "a plan keeps within its budget while its reductions are held back" with scenarios {
+  rules = Rules {
+    regions: [
+      Region { name: "Coast", supply: 1, points: 1, opening_price: 100 },
+      Region { name: "Hills", supply: 2, points: 1, opening_price: 100 },
+    ],
+    bidders: [Bidder { name: "Aster", eligibility: 3 }, Bidder { name: "Birch", eligibility: 1 }],
+    increment_percent: 10,
+    activity_percent: 50,
+    seed: 1,
+  }
+
+  plans = """
+    \{
+      "Aster": \{"values": \{"Coast": [500], "Hills": [200, 150]}, "budget": 320},
+      "Birch": \{"values": \{"Coast": [400]}}
+    }
+    """
+  with_example(() => {
+    played = run_plans(rules, plans)
+    expect played.exit_code == 0 and played.stdout == """
+      Round 1
+
+      Bidder  Bid                       Accepted  Held back by
+      Birch   add 1 to Coast (by plan)         1
+      Aster   add 1 to Coast (by plan)         1
+      Aster   add 2 to Hills (by plan)         2
+
+      Region  Supply  Demand  Price
+      Coast        1       2    100
+      Hills        2       2    100
+
+      Bidder  Activity  Eligibility  Accepted demand
+      Aster          3            3  1 in Coast, 2 in Hills
+      Birch          1            1  1 in Coast
+
+      Round 2
+
+      Bidder  Bid                                   Accepted  Held back by
+      Aster   reduce 1 from Hills at 105 (by plan)         0  no excess demand
+
+      Region  Supply  Demand  Price
+      Coast        1       2    110
+      Hills        2       2    100
+
+      Bidder  Activity  Eligibility  Accepted demand
+      Aster          3            3  1 in Coast, 2 in Hills
+      Birch          1            1  1 in Coast
+
+      Round 3
+
+      Bidder  Bid                                   Accepted  Held back by
+      Aster   reduce 1 from Hills at 100 (by plan)         0  no excess demand
+      Aster   reduce 1 from Coast at 120 (by plan)         1
+
+      Region  Supply  Demand  Price
+      Coast        1       1    120
+      Hills        2       2    100
+
+      Bidder  Activity  Eligibility  Accepted demand
+      Aster          2            3  2 in Hills
+      Birch          1            1  1 in Coast
+
+      Closed after 3 rounds
+
+      Winner  Pays  Blocks
+      Aster    200  2 in Hills
+      Birch    120  1 in Coast
+
+      Revenue  320
+      Unsold   none
+
+      Bidder  Worth  Gain
+      Aster     350   150
+      Birch     400   280
+
+      """
+  })
+}
