@@ -73,14 +73,18 @@ fn choose_blocks(
     (a, b) => a.is_before(b),
   )
 
+  fewest_points = rules.regions.map(region => region.points).min() else return chosen
   while candidates.pop((a, b) => a.is_before(b)) is some(candidate) {
+    // Once no block could fit, going through the rest would only take time.
+    if account.cap is some(cap) and blocks >= cap { break }
+    if account.eligibility - points < fewest_points { break }
+
     at = candidate.region
     region = rules.regions[at]
     clock = ranges[at].clock
     nth = chosen[at] + 1
     is_chosen = plan.value(at, nth) >= clock
       and nth <= holding_limit(region)
-      and not (account.cap is some(cap) and blocks >= cap)
       and region.points <= account.eligibility - points
       and plan.can_afford(risk.total_with(at, nth * clock))
       and plan.can_afford(next_round_cost + clock)
