@@ -4,8 +4,10 @@ import random
 import ./auction { Auction, RoundBids, RoundError }
 import ./bids { Bid }
 import ./helpers { add, reduce, switch }
-import ./report { ending_text, round_text }
-import ./rules { Bidder, Count, Positive, Region, Rules, max_supply }
+import ./plans { Plan, Plans }
+import ./rehearsal { Rehearsal }
+import ./report { ending_text, round_text, scores_text }
+import ./rules { Bidder, Count, Positive, Region, Rules, RulesError, max_supply }
 
 const quintillion = 1_000_000_000_000_000_000
 
@@ -133,4 +135,63 @@ test "the huge auctions end in every way, and have switches as large as a region
   endings = List.filled_by(2000, seed => play_out(seed, edit switched))
   expect Ending.all.all(ending => endings.count(it => it == ending) >= 20)
   expect switched.count(blocks => blocks == max_supply) >= 10
+}
+
+// Its values add up to no more than the largest Int, and often to nearly that.
+fn random_plan(edit rng: random.Rng, regions: [Region]) -> Plan {
+  var values = Map<Text, List<Positive>>(), left = Int.max_value()
+  for region in regions {
+    var listed = List<Positive>()
+    for _ in 0..rng.below(4) {
+      value = min(any_size(edit rng), left)
+      if value > 0 { listed.push(value) }
+      left -= value
+    }
+
+    values[region.name] = listed.sorted().reversed()
+  }
+
+  Plan { values, budget: if rng.chance(0.5) { any_size(edit rng) } else { none } }
+}
+
+// Every bidder has a plan, and the first round may be written.
+fn plan_out(seed: Int) -> Ending {
+  var rng = random.new(seed)
+  rules = random_rules(edit rng)
+  var plans = Plans()
+  for bidder in rules.bidders { plans[bidder.name] = random_plan(edit rng, rules.regions) }
+
+  var rehearsal = Rehearsal.new(rules, plans) catch RulesError(_) { return :rules_refused }
+  is_written = rng.chance(0.5)
+  {
+    if is_written {
+      _ = rehearsal.play(random_round(edit rng, rehearsal.auction))
+    }
+
+    rehearsal.play_on(_ => {})
+  } catch problem {
+    expect problem == RoundError.prices_too_high
+    return :prices_too_high
+  }
+
+  outcome = rehearsal.auction.outcome() else return :still_open
+  expect scores_text(rehearsal).starts_with("\nBidder ")
+  if not is_written {
+    expect (rehearsal.scores() else []).all(score => score.gain >= 0)
+    expect outcome.winners.all(
+      it => it.payment <= (plans[rules.bidders[it.bidder].name].budget else it.payment)
+    )
+  }
+
+  if rehearsal.auction.rounds_played == 1 { :closed_at_once } else { :closed_later }
+}
+
+test "plans with huge numbers play to the close or are refused, and never overflow" (seed: Int) {
+  expect plan_out(seed) != :still_open
+}
+
+test "the huge plans end in every way but one" {
+  endings = List.filled_by(20_000, seed => plan_out(seed))
+  expect Ending.all.filter(ending => endings.count(it => it == ending) < 20) == [:still_open]
+  expect not endings.has(:still_open)
 }
