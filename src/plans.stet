@@ -2,7 +2,7 @@
 pub module
 
 import json { Json }
-import ./rules { Count, Name, Positive, Rules }
+import ./rules { Count, Name, Positive, Region, Rules }
 
 pub data Plan is Json {
   // Under a region's name, what its first, second and later blocks are worth. Any others are worth
@@ -38,6 +38,13 @@ pub type CheckedPlan {
   pub readonly values: List<List<Positive>>,  // For each region, in the order of the rules.
   pub readonly budget: Positive?,
 }
+  claim every listed in @values { never_rises(listed) }
+
+spec fn never_rises(values: [Positive]) -> Bool {
+  every later in 0..values.size {
+    every earlier in 0..later { values[earlier] >= values[later] }
+  }
+}
 
 // What a region's nth block is worth, counting from 1.
 internal fn CheckedPlan.value(self, region: Size, nth: Positive) -> Count {
@@ -60,6 +67,9 @@ internal fn CheckedPlan.can_afford(self, amount: i128) -> Bool {
 
 // Each bidder's plan, or none if it has none, in the order of the rules.
 internal fn check_plans(plans: Plans, rules: Rules) -> List<CheckedPlan?> fails PlanError {
+  claim succeeds == are_valid_plans(plans, rules)
+  claim if succeeds { are_plans_for(result, plans, rules) }
+
   bidders = Set.of(rules.bidders.map(bidder => bidder.name))
   regions = Set.of(rules.regions.map(region => region.name))
   for bidder, plan in plans {
@@ -75,6 +85,8 @@ internal fn check_plans(plans: Plans, rules: Rules) -> List<CheckedPlan?> fails 
 
 // The limit on the total is what keeps the worth of any blocks within an Int.
 fn Plan.validate(self, regions: Set<Name>) fails PlanProblem {
+  claim succeeds == (@has_valid_values() and every name, _ in @values { regions.has(name) })
+
   var total: i128 = 0
   for region, values in @values {
     if not regions.has(region) { fail PlanProblem.unknown_region(region) }
@@ -86,4 +98,36 @@ fn Plan.validate(self, regions: Set<Name>) fails PlanProblem {
   }
 
   if total > Int.max_value() { fail PlanProblem.worth_too_much }
+}
+
+pub spec fn are_valid_plans(plans: Plans, rules: Rules) -> Bool {
+  every name, plan in plans {
+    (any bidder in rules.bidders { bidder.name == name })
+      and (every listed, _ in plan.values {
+        any region in rules.regions { region.name == listed }
+      })
+      and plan.has_valid_values()
+  }
+}
+
+spec fn Plan.has_valid_values(self) -> Bool {
+  (every _, listed in @values { never_rises(listed) })
+    and @values.values().sum(listed => listed.sum()) <= Int.max_value()
+}
+
+// Whether each bidder has just the plan that's under its name, with the same values and budget.
+pub spec fn are_plans_for(checked: [CheckedPlan?], plans: Plans, rules: Rules) -> Bool {
+  checked.size == rules.bidders.size and every at, bidder in rules.bidders {
+    if plans.get(bidder.name) is some(plan) {
+      checked[at] is some(own) and own.is_same_as(plan, rules.regions)
+    } else {
+      checked[at] is none
+    }
+  }
+}
+
+spec fn CheckedPlan.is_same_as(self, plan: Plan, regions: [Region]) -> Bool {
+  @budget == plan.budget
+    and @values.size == regions.size
+    and every at, region in regions { @values[at] == (plan.values.get(region.name) else []) }
 }

@@ -3,13 +3,14 @@ pub module
 
 import ./auction { Auction, RoundBids, RoundError, RoundReport }
 import ./planner { plan_bids }
-import ./plans { CheckedPlan, PlanError, Plans, check_plans }
+import ./plans { CheckedPlan, PlanError, Plans, are_plans_for, are_valid_plans, check_plans }
 import ./rules { Count, Rules, RulesError }
 
 pub type Rehearsal {
   pub readonly auction: Auction,
   pub readonly plans: List<CheckedPlan?>,  // For each bidder.
 }
+  claim @plans.size == @auction.rules.bidders.size
 
 pub data PlayedRound {
   report: RoundReport,
@@ -18,6 +19,11 @@ pub data PlayedRound {
 
 // Opens an auction. Any number of its bidders may have a plan.
 pub fn Rehearsal.new(take rules: Rules, plans: Plans) -> Rehearsal fails RulesError | PlanError {
+  claim succeeds == (rules.is_valid() and are_valid_plans(plans, rules))
+  claim if succeeds {
+    result.auction.rules == rules and are_plans_for(result.plans, plans, rules)
+  }
+
   auction = Auction.new(rules)
   checked = check_plans(plans, auction.rules)
   Rehearsal { auction, plans: checked }
