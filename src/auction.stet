@@ -247,19 +247,19 @@ spec fn has_each_once(draw: [Size], bidder_count: Int) -> Bool {
 }
 
 // Whether the value of all blocks would fit in an Int at one increment above the clock prices.
-spec fn Auction.has_room_to_rise(self) -> Bool {
+pub spec fn Auction.has_room_to_rise(self) -> Bool {
   highest = @ranges.map(range => raised_once(range.clock, @rules.increment_percent))
   total_for(@rules.regions, highest) <= Int.max_value()
 }
 
-spec fn Auction.is_valid_round(self, bids: RoundBids) -> Bool {
+pub spec fn Auction.is_valid_round(self, bids: RoundBids) -> Bool {
   (every name, _ in bids {
     any bidder in @rules.bidders { bidder.name == name }
   }) and every bidder in 0..@rules.bidders.size { @has_valid_bids(bids, bidder) }
 }
 
 // Silence is always valid.
-spec fn Auction.has_valid_bids(self, bids: RoundBids, bidder: Int) -> Bool {
+pub spec fn Auction.has_valid_bids(self, bids: RoundBids, bidder: Int) -> Bool {
   terms = @rules.bidders.get(bidder) else return false
   account = @book.accounts.get(bidder) else return false
   own = bids.get(terms.name) else return true

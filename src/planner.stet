@@ -1,9 +1,13 @@
 // Works out what a plan bids in one round.
-import ./bids { Addition, Bid, Reduction }
-import ./book { Account, holding_limit }
+part proofs/planner
+
+import ./bids {
+  Addition, Bid, Reduction, are_valid, asked_into, asked_out_of, request_in_bid, wanted_after,
+}
+import ./book { Account, holding_limit, is_under, is_within_limits, points_of }
 import ./orders { PriceRange }
 import ./plans { CheckedPlan }
-import ./rules { Count, Positive, Price, Rules, add_increment }
+import ./rules { Count, Positive, Price, Region, Rules, add_increment }
 
 // A plan's bids for the next round, region by region.
 internal fn plan_bids(
@@ -12,11 +16,31 @@ internal fn plan_bids(
   rules: Rules,
   ranges: [PriceRange],
 ) -> List<Bid> {
+  proved require ranges.size == rules.regions.size and account.held.size == ranges.size
+  proved require rules.has_distinct_names() and is_within_limits(account, rules.regions)
+  claim terminates
+  claim every bidder: Size {
+    are_valid(result.map(bid => request_in_bid(bid, bidder)), account, rules.regions, ranges)
+  }
+
   var risk = Risk.new(account.held, ranges), bids = List<Bid>()
   chosen = choose_blocks(plan, account, rules, ranges, edit risk)
   for at, region in rules.regions {
+    invariant every bid in bids { is_offered(bid, rules.regions[..at], ranges) }
+    invariant every done in 0..at {
+      leads_to(bids, rules.regions[done].name, account.held[done], chosen[done])
+    }
+
     market = Market { at, name: region.name, range: ranges[at] }
-    bids.append(market.bids(plan, account.held[at], chosen[at], edit risk))
+    own = market.bids(plan, account.held[at], chosen[at], edit risk)
+    proof regions_stay_apart(bids, own, at, rules.regions, ranges)
+    bids.append(own)
+  }
+
+  prove every bidder: Size {
+    are_valid(bids.map(bid => request_in_bid(bid, bidder)), account, rules.regions, ranges)
+  } by {
+    choices_are_valid(bids, bidder, chosen, account, rules.regions, ranges)
   }
 
   bids
@@ -62,6 +86,10 @@ fn choose_blocks(
   ranges: [PriceRange],
   edit risk: Risk,
 ) -> List<Count> {
+  proved require ranges.size == rules.regions.size
+  claim terminates
+  claim may_hold(result, account, rules.regions)
+
   var chosen: List<Count> = List.filled(ranges.size, 0), blocks: Count = 0, points: Count = 0
   var next_round_cost: i128 = 0
   var candidates = Heap.of(
@@ -75,6 +103,10 @@ fn choose_blocks(
 
   fewest_points = rules.regions.map(region => region.points).min() else return chosen
   while candidates.pop((a, b) => a.is_before(b)) is some(candidate) {
+    decreases (account.eligibility - points, candidates.size)
+    invariant may_hold(chosen, account, rules.regions)
+    invariant blocks == chosen.sum() and points == points_of(chosen, rules.regions)
+
     // Once no block could fit, going through the rest would only take time.
     if account.cap is some(cap) and blocks >= cap { break }
     if account.eligibility - points < fewest_points { break }
@@ -90,6 +122,7 @@ fn choose_blocks(
       and plan.can_afford(next_round_cost + clock)
     if not is_chosen { continue }
 
+    proof one_more_block(chosen, at, rules.regions)
     chosen[at] = nth
     blocks += 1
     points += region.points
@@ -107,12 +140,21 @@ data Market { at: Size, name: Str, range: PriceRange }
 
 // The bids that lead from the blocks that are held to those that were chosen.
 fn Market.bids(self, plan: CheckedPlan, held: Count, chosen: Count, edit risk: Risk) -> List<Bid> {
+  claim every bid in result { is_bid_in(bid, @name, @range) }
+  claim leads_to(result, @name, held, chosen)
+
   if chosen > held {
     return [:add(Addition { region: @name, blocks: chosen - held })]
   }
 
   var reductions = List<Reduction>()
   for kept in reverse chosen..held {
+    invariant every it in reductions {
+      it.region == @name and @range.start <= it.price <= @range.clock
+    }
+
+    invariant reductions.sum(it => it.blocks) == held - kept
+
     nth = kept + 1
     price = @exit_price(plan, nth, risk)
     risk.raise(@at, nth * price)

@@ -31,14 +31,29 @@ pub fn Rehearsal.new(take rules: Rules, plans: Plans) -> Rehearsal fails RulesEr
 
 // Plays one round. A bidder that's left out of it bids by its plan, or is silent if it has none.
 pub fn Rehearsal.play(edit self, written: RoundBids) -> PlayedRound fails RoundError {
+  claim terminates
+  claim if fails { identical(self, old self) }
+  claim @plans == old @plans and @auction.rules == old @auction.rules
+
+  // A plan's bids are never invalid, so only the written ones or the prices can get a round
+  // refused.
+  claim if not old @auction.is_closed and (old @auction).is_valid_round(written) {
+    succeeds or (fails RoundError.prices_too_high and not (old @auction).has_room_to_rise())
+  }
+
   (bids, by_plan) = @add_planned_bids(written)
   PlayedRound { report: @auction.play(bids), by_plan }
 }
 
 // All of a round's bids, and the bidders whose plans made theirs.
 fn Rehearsal.add_planned_bids(self, written: RoundBids) -> (RoundBids, Set<Size>) {
+  claim terminates
+  claim if @auction.is_valid_round(written) { @auction.is_valid_round(result.0) }
+
   var bids = written, by_plan = Set<Size>()
   for at, bidder in @auction.rules.bidders {
+    invariant if @auction.is_valid_round(written) { @auction.is_valid_round(bids) }
+
     if @plans[at] is some(plan) and not written.has(bidder.name) {
       account = @auction.book.accounts[at]
       bids[bidder.name] = plan_bids(plan, account, @auction.rules, @auction.ranges)

@@ -129,15 +129,15 @@ spec fn can_change(held: Int, raised: Int, lowered: Int, region: Region) -> Bool
     and is_under(held + raised, region.cap)
 }
 
-spec fn asked_into(requests: [Request], region: Text) -> Int {
+pub spec fn asked_into(requests: [Request], region: Text) -> Int {
   requests.sum(request => if request.to == region { request.blocks } else { 0 })
 }
 
-spec fn asked_out_of(requests: [Request], region: Text) -> Int {
+pub spec fn asked_out_of(requests: [Request], region: Text) -> Int {
   requests.sum(request => if request.from == region { request.blocks } else { 0 })
 }
 
-spec fn wanted_after(requests: [Request], held: [Count], regions: [Region]) -> [Int] {
+pub spec fn wanted_after(requests: [Request], held: [Count], regions: [Region]) -> [Int] {
   range_list(0, regions.size).map(at => {
     name = name_of(regions, at)
     (held.get(at) else 0) + asked_into(requests, name) - asked_out_of(requests, name)

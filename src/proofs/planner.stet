@@ -1,0 +1,87 @@
+// Why a plan's bids, which are made one region at a time, are right all together.
+part of planner
+
+// Whether a bidder may hold this many blocks in each region.
+spec fn may_hold(counts: [Count], account: Account, regions: [Region]) -> Bool {
+  counts.size == regions.size
+    and (every at, region in regions {
+      counts[at] <= region.supply and is_under(counts[at], region.cap)
+    })
+    and is_under(counts.sum(), account.cap)
+    and points_of(counts, regions) <= account.eligibility
+}
+
+proof fn one_more_block(counts: [Count], at: Int, regions: [Region]) {
+  require counts.size == regions.size, 0 <= at < counts.size, counts[at] < Int.max_value()
+  claim points_of(counts.with_item_at(at, counts[at] + 1), regions)
+    == points_of(counts, regions) + regions[at].points
+}
+
+// It's an addition in this region, or a reduction there within the range.
+spec fn is_bid_in(bid: Bid, name: Str, range: PriceRange) -> Bool {
+  match bid {
+    :add(it) => it.region == name
+    :reduce(it) => it.region == name and range.start <= it.price <= range.clock
+    :switch(_) => false
+  }
+}
+
+spec fn is_offered(bid: Bid, regions: [Region], ranges: [PriceRange]) -> Bool {
+  any at, region in regions { at < ranges.size and is_bid_in(bid, region.name, ranges[at]) }
+}
+
+spec fn added(bids: [Bid], name: Str) -> Int {
+  bids.sum(bid => if bid is :add(it) and it.region == name { it.blocks } else { 0 })
+}
+
+spec fn reduced(bids: [Bid], name: Str) -> Int {
+  bids.sum(bid => if bid is :reduce(it) and it.region == name { it.blocks } else { 0 })
+}
+
+spec fn leads_to(bids: [Bid], name: Str, held: Int, chosen: Int) -> Bool {
+  added(bids, name) == max(chosen - held, 0) and reduced(bids, name) == max(held - chosen, 0)
+}
+
+// One region's bids count for nothing in another.
+proof fn regions_stay_apart(
+  earlier: [Bid],
+  own: [Bid],
+  at: Int,
+  regions: [Region],
+  ranges: [PriceRange],
+) {
+  require regions.all_distinct(region => region.name),
+    0 <= at < regions.size,
+    ranges.size == regions.size
+  require every bid in earlier { is_offered(bid, regions[..at], ranges) }
+  require every bid in own { is_bid_in(bid, regions[at].name, ranges[at]) }
+  claim every bid in earlier + own { is_offered(bid, regions[..at + 1], ranges) }
+  claim every other, region in regions[..at + 1] {
+    part = if other == at { own } else { earlier }
+    added(earlier + own, region.name) == added(part, region.name)
+      and reduced(earlier + own, region.name) == reduced(part, region.name)
+  }
+}
+
+proof fn choices_are_valid(
+  bids: [Bid],
+  bidder: Int,
+  chosen: [Count],
+  account: Account,
+  regions: [Region],
+  ranges: [PriceRange],
+) {
+  require account.held.size == regions.size, ranges.size == regions.size
+  require may_hold(chosen, account, regions), is_within_limits(account, regions)
+  require every bid in bids { is_offered(bid, regions, ranges) }
+  require every at, region in regions { leads_to(bids, region.name, account.held[at], chosen[at]) }
+  claim are_valid(bids.map(bid => request_in_bid(bid, bidder)), account, regions, ranges)
+
+  requests = bids.map(bid => request_in_bid(bid, bidder))
+  prove every region in regions {
+    asked_into(requests, region.name) == added(bids, region.name)
+      and asked_out_of(requests, region.name) == reduced(bids, region.name)
+  }
+
+  prove wanted_after(requests, account.held, regions) == chosen
+}
