@@ -168,7 +168,7 @@ fn plan_out(seed: Int) -> Ending {
       _ = rehearsal.play(random_round(edit rng, rehearsal.auction))
     }
 
-    rehearsal.play_on(_ => {})
+    rehearsal.play_on_quietly()
   } catch problem {
     expect problem == RoundError.prices_too_high
     return :prices_too_high

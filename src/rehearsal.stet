@@ -1,7 +1,10 @@
 // An auction in which plans bid for the bidders that hand in nothing.
 pub module
 
+part proofs/rehearsal
+
 import ./auction { Auction, RoundBids, RoundError, RoundReport }
+import ./orders { PriceRange }
 import ./planner { plan_bids }
 import ./plans { CheckedPlan, PlanError, Plans, are_plans_for, are_valid_plans, check_plans }
 import ./rules { Count, Rules, RulesError }
@@ -66,11 +69,39 @@ fn Rehearsal.add_planned_bids(self, written: RoundBids) -> (RoundBids, Set<Size>
 
 // Plays on to the close if no bids need to be written, and passes on each round as it's played.
 pub fn Rehearsal.play_on<E>(edit self, on_round: fn(PlayedRound) fails E) fails E | RoundError {
-  while not @auction.is_closed and not @needs_written_bids() { on_round(@play(RoundBids())) }
+  claim if (old self).needs_written_bids() { identical(self, old self) }
+  claim if succeeds and not (old self).needs_written_bids() { @auction.is_closed }
+
+  // Eligibility never grows, so no later round can need written bids if this one doesn't.
+  if @needs_written_bids() { return }
+
+  while not @auction.is_closed {
+    // Every round but the first either closes the auction or raises a price, which can't go on.
+    decreases (
+      if @auction.is_closed { 0 } else { 1 },
+      room_to_rise(@auction.ranges),
+      fixed_count(@auction.ranges),
+    )
+
+    on_round(@play(RoundBids()))
+  }
+}
+
+// The same, for a caller that only wants the outcome. The claim that play ends is made here, since
+// `on_round` may wait for ever.
+pub fn Rehearsal.play_on_quietly(edit self) fails RoundError {
+  claim terminates
+  claim succeeds or (fails RoundError.prices_too_high and not @auction.has_room_to_rise())
+  claim if succeeds and every plan in old @plans { plan is not none } { @auction.is_closed }
+
+  @play_on(_ => {})
 }
 
 // Whether any bidder has some eligibility left, but no plan.
 pub fn Rehearsal.needs_written_bids(self) -> Bool {
+  claim result
+    == any at, account in @auction.book.accounts { account.eligibility > 0 and @plans[at] is none }
+
   for at, account in @auction.book.accounts {
     if account.eligibility > 0 and @plans[at] is none { return true }
   }
