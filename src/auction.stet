@@ -7,8 +7,8 @@ part proofs/auction
 
 import random
 import ./bids {
-  Bid, BidError, Offer, Request, are_valid, exit_orders, request_in_bid, request_in_order,
-  requests_in, requests_in_silence, to_orders,
+  Bid, BidError, Offer, Request, are_valid, change_asked, exit_orders, request_in_bid,
+  request_in_order, requests_in, requests_in_silence, to_orders,
 }
 import ./book { Account, Book, held_in }
 import ./orders {
@@ -209,6 +209,11 @@ pub fn Auction.play(edit self, bids: RoundBids) -> RoundReport fails RoundError 
     every order in result.orders { order.is_fairly_priced(result.prices) }
   }
 
+  // Nobody ends up with more in a region than it asked for at the price there.
+  claim if succeeds {
+    (old self).grants_no_more_than_asked(bids, @book, result.prices)
+  }
+
   if @is_closed { fail RoundError.closed }
 
   number = @rounds_played + 1
@@ -225,6 +230,8 @@ pub fn Auction.play(edit self, bids: RoundBids) -> RoundReport fails RoundError 
   // An order that's kept in leaves no excess demand, and no dearer order has overtaken it.
   proof prices_are_fair(book, orders, @ranges, prices)
   book.apply_activity_rule(@rules.activity_percent)
+
+  proof holdings_follow_bids(self, bids, draw, orders, book, prices)
 
   is_closed = not book.has_excess()
   proof total_rises_with_prices(@rules, prices, @ranges)
@@ -267,7 +274,7 @@ pub spec fn Auction.has_valid_bids(self, bids: RoundBids, bidder: Int) -> Bool {
 }
 
 // What one bidder asks for in a round, by its bids or by its silence.
-spec fn Auction.requests_of(self, bids: RoundBids, bidder: Int) -> [Request] {
+pub spec fn Auction.requests_of(self, bids: RoundBids, bidder: Int) -> [Request] {
   terms = @rules.bidders.get(bidder) else return []
   account = @book.accounts.get(bidder) else return []
   own = bids.get(terms.name)
@@ -277,6 +284,25 @@ spec fn Auction.requests_of(self, bids: RoundBids, bidder: Int) -> [Request] {
 
 spec fn Auction.handed_in(self, bids: RoundBids, draw: [Size]) -> [Request] {
   draw.flat_map(bidder => @requests_of(bids, bidder))
+}
+
+pub spec fn Auction.grants_no_more_than_asked(
+  self,
+  bids: RoundBids,
+  later: Book,
+  prices: [Price],
+) -> Bool {
+  opaque
+  later.regions == @rules.regions
+    and later.accounts.size == @book.accounts.size
+    and prices.size == @ranges.size
+    and every bidder, account in later.accounts {
+      every at, region in @rules.regions {
+        account.held[at]
+          <= @book.accounts[bidder].held[at]
+            + change_asked(@requests_of(bids, bidder), region.name, prices[at])
+      }
+    }
 }
 
 spec fn is_in_turn(

@@ -137,6 +137,22 @@ pub spec fn asked_out_of(requests: [Request], region: Text) -> Int {
   requests.sum(request => if request.from == region { request.blocks } else { 0 })
 }
 
+// What requests ask to change demand in a region by, if it ends the round at this price. A block
+// that's given up at just that price may still be kept in.
+pub spec fn change_asked(requests: [Request], region: Text, price: Int) -> Int {
+  requests.sum(request => request.change_at(region, price))
+}
+
+pub spec fn Request.change_at(self, region: Text, price: Int) -> Int {
+  if @to == region {
+    @blocks
+  } else if @from == region and (@price else 0) < price {
+    -@blocks
+  } else {
+    0
+  }
+}
+
 pub spec fn wanted_after(requests: [Request], held: [Count], regions: [Region]) -> [Int] {
   range_list(0, regions.size).map(at => {
     name = name_of(regions, at)
