@@ -484,6 +484,6 @@ spec fn Auction.is_billed_rightly(self, winner: Winner, prices: [Price]) -> Bool
   winner.held == account.held and winner.payment == value_of(winner.held, prices)
 }
 
-spec fn value_of(held: [Count], prices: [Price]) -> Int {
+pub spec fn value_of(held: [Count], prices: [Price]) -> Int {
   range_list(0, held.size).sum(at => (held.get(at) else 0) * (prices.get(at) else 0))
 }

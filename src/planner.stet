@@ -1,6 +1,7 @@
 // Works out what a plan bids in one round.
 part proofs/planner
 
+import ./auction { value_of }
 import ./bids {
   Addition, Bid, Reduction, are_valid, asked_into, asked_out_of, request_in_bid, wanted_after,
 }
@@ -23,9 +24,25 @@ internal fn plan_bids(
     are_valid(result.map(bid => request_in_bid(bid, bidder)), account, rules.regions, ranges)
   }
 
+  claim is_safe_for(plan, result, account.held, rules.regions, ranges)
+
   var risk = Risk.new(account.held, ranges), bids = List<Bid>()
   chosen = choose_blocks(plan, account, rules, ranges, edit risk)
+  spec chosen_risk = risk
   for at, region in rules.regions {
+    invariant risk.has_grown_from(chosen_risk, plan)
+    invariant every done in 0..at {
+      stays_within(
+        plan,
+        bids,
+        done,
+        rules.regions[done].name,
+        ranges[done],
+        account.held[done],
+        risk.by_region[done],
+      )
+    }
+
     invariant every bid in bids { is_offered(bid, rules.regions[..at], ranges) }
     invariant every done in 0..at {
       leads_to(bids, rules.regions[done].name, account.held[done], chosen[done])
@@ -37,6 +54,7 @@ internal fn plan_bids(
     bids.append(own)
   }
 
+  proof risk_bounds_debt(plan, bids, account.held, rules.regions, ranges, risk)
   prove every bidder: Size {
     are_valid(bids.map(bid => request_in_bid(bid, bidder)), account, rules.regions, ranges)
   } by {
@@ -46,11 +64,54 @@ internal fn plan_bids(
   bids
 }
 
+// Whether a plan that covers what its bidder holds still does so after any round with these bids:
+// whatever the prices come to, and however few of the reductions at those prices are accepted.
+internal spec fn is_safe_for(
+  plan: CheckedPlan,
+  bids: [Bid],
+  held: [Count],
+  regions: [Region],
+  ranges: [PriceRange],
+) -> Bool {
+  opaque
+  if plan.covers(held, ranges.map(range => range.start)) {
+    every later: List<Count> {
+      every prices: List<Price> {
+        if could_follow(bids, held, later, prices, regions, ranges) { plan.covers(later, prices) }
+      }
+    }
+  }
+}
+
+internal spec fn could_follow(
+  bids: [Bid],
+  held: [Count],
+  later: [Count],
+  prices: [Price],
+  regions: [Region],
+  ranges: [PriceRange],
+) -> Bool {
+  held.size == later.size == prices.size == ranges.size == regions.size
+    and every at, region in regions {
+      ranges[at].start <= prices[at] <= ranges[at].clock
+        and later[at] <= held[at] + net_asked(bids, region.name, prices[at])
+    }
+}
+
+// The blocks that bids add in a region, less those that they give up below this price.
+internal spec fn net_asked(bids: [Bid], name: Text, price: Int) -> Int {
+  bids.sum(bid => request_in_bid(bid, 0).change_at(name, price))
+}
+
 // The most that a bidder could owe after this round. Nothing lowers it, since a reduction may be
 // held back. It fits in an Int because the auction keeps all blocks at their clock prices in one.
 type Risk { by_region: List<Count>, total: Count }
+  claim @total == @by_region.sum()
 
 fn Risk.new(held: [Count], ranges: [PriceRange]) -> Risk {
+  claim result.by_region.size == held.size
+  claim every at, blocks in held { result.by_region[at] == blocks * ranges[at].start }
+
   by_region: List<Count> = List.filled_by(held.size, at => held[at] * ranges[at].start)
   Risk { by_region, total: by_region.sum() }
 }
@@ -86,9 +147,10 @@ fn choose_blocks(
   ranges: [PriceRange],
   edit risk: Risk,
 ) -> List<Count> {
-  proved require ranges.size == rules.regions.size
+  proved require ranges.size == rules.regions.size and risk.by_region.size == ranges.size
   claim terminates
   claim may_hold(result, account, rules.regions)
+  claim risk.has_grown_from(old risk, plan) and is_affordable(plan, result, ranges, risk)
 
   var chosen: List<Count> = List.filled(ranges.size, 0), blocks: Count = 0, points: Count = 0
   var next_round_cost: i128 = 0
@@ -104,8 +166,10 @@ fn choose_blocks(
   fewest_points = rules.regions.map(region => region.points).min() else return chosen
   while candidates.pop((a, b) => a.is_before(b)) is some(candidate) {
     decreases (account.eligibility - points, candidates.size)
-    invariant may_hold(chosen, account, rules.regions)
     invariant blocks == chosen.sum() and points == points_of(chosen, rules.regions)
+
+    // The choices so far could be held, and the risk covers them.
+    invariant may_hold(chosen, account, rules.regions) and is_affordable(plan, chosen, ranges, risk)
 
     // Once no block could fit, going through the rest would only take time.
     if account.cap is some(cap) and blocks >= cap { break }
@@ -140,6 +204,10 @@ data Market { at: Size, name: Str, range: PriceRange }
 
 // The bids that lead from the blocks that are held to those that were chosen.
 fn Market.bids(self, plan: CheckedPlan, held: Count, chosen: Count, edit risk: Risk) -> List<Bid> {
+  proved require @at < risk.by_region.size and plan.is_worth(@at, chosen, @range.clock)
+  proved require max(held * @range.start, chosen * @range.clock) <= risk.by_region[@at]
+  claim risk.has_grown_from(old risk, plan)
+  claim stays_within(plan, result, @at, @name, @range, held, risk.by_region[@at])
   claim every bid in result { is_bid_in(bid, @name, @range) }
   claim leads_to(result, @name, held, chosen)
 
@@ -154,6 +222,13 @@ fn Market.bids(self, plan: CheckedPlan, held: Count, chosen: Count, edit risk: R
     }
 
     invariant reductions.sum(it => it.blocks) == held - kept
+    invariant risk.has_grown_from(old risk, plan)
+
+    // At any price, either every block so far has gone, or those that may stay are provided for.
+    invariant every price in @range.start..=@range.clock {
+      most = held - given_up_below(reductions, price)
+      most == kept or is_bearable(plan, @at, @range, held, most, price, risk.by_region[@at])
+    }
 
     nth = kept + 1
     price = @exit_price(plan, nth, risk)
@@ -173,6 +248,12 @@ fn Market.bids(self, plan: CheckedPlan, held: Count, chosen: Count, edit risk: R
 // The price at which to give up the nth block. If that's held back, the bidder may owe this price
 // for each of n blocks.
 fn Market.exit_price(self, plan: CheckedPlan, nth: Positive, risk: Risk) -> Price {
+  proved require @at < risk.by_region.size
+  claim @range.start <= result <= @range.clock
+  claim result == @range.start
+    or (plan.is_worth(@at, nth, result)
+      and is_under(risk.total + max(nth * result - risk.by_region[@at], 0), plan.budget))
+
   var price: Int = min(@range.clock, plan.value(@at, nth))
   if plan.budget is some(budget) {
     if risk.total > budget { return @range.start }

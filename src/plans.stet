@@ -2,7 +2,9 @@
 pub module
 
 import json { Json }
-import ./rules { Count, Name, Positive, Region, Rules }
+import ./auction { value_of }
+import ./book { is_under }
+import ./rules { Count, Name, Positive, Price, Region, Rules }
 
 pub data Plan is Json {
   // Under a region's name, what its first, second and later blocks are worth. Any others are worth
@@ -98,6 +100,18 @@ fn Plan.validate(self, regions: Set<Name>) fails PlanProblem {
   }
 
   if total > Int.max_value() { fail PlanProblem.worth_too_much }
+}
+
+// Whether these blocks cost no more than the budget, and none of them more than its value.
+pub spec fn CheckedPlan.covers(self, held: [Count], prices: [Price]) -> Bool {
+  is_under(value_of(held, prices), @budget)
+    and every at, blocks in held { @is_worth(at, blocks, prices.get(at) else 0) }
+}
+
+// Whether each of a region's first blocks is worth at least this price.
+pub spec fn CheckedPlan.is_worth(self, region: Int, blocks: Int, price: Int) -> Bool {
+  listed = @values.get(region) else return blocks <= 0
+  every at in 0..blocks { price <= (listed.get(at) else 0) }
 }
 
 pub spec fn are_valid_plans(plans: Plans, rules: Rules) -> Bool {

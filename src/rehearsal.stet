@@ -4,16 +4,30 @@ pub module
 part proofs/rehearsal
 
 import ./auction { Auction, RoundBids, RoundError, RoundReport }
+import ./bids { change_asked }
 import ./orders { PriceRange }
-import ./planner { plan_bids }
+import ./planner { could_follow, is_safe_for, net_asked, plan_bids }
 import ./plans { CheckedPlan, PlanError, Plans, are_plans_for, are_valid_plans, check_plans }
-import ./rules { Count, Rules, RulesError }
+import ./rules { Count, Price, Rules, RulesError }
 
 pub type Rehearsal {
   pub readonly auction: Auction,
-  pub readonly plans: List<CheckedPlan?>,  // For each bidder.
+  pub readonly plans: List<CheckedPlan?>,     // For each bidder.
+  pub readonly named: ProofOnly<List<Text>>,  // The names in all the written rounds so far.
 }
   claim @plans.size == @auction.rules.bidders.size
+
+  // A bidder that only ever bids by its plan never owes more than its budget, or more for a block
+  // than its value.
+  claim every at, bidder in @auction.rules.bidders {
+    if not @named.has(bidder.name) and @plans[at] is some(plan) { is_covered(plan, at, @auction) }
+  }
+
+// Whether a plan covers what a bidder holds at the current prices, which it pays at the close.
+pub spec fn is_covered(plan: CheckedPlan, bidder: Int, auction: Auction) -> Bool {
+  account = auction.book.accounts.get(bidder) else return false
+  plan.covers(account.held, auction.ranges.map(range => range.start))
+}
 
 pub data PlayedRound {
   report: RoundReport,
@@ -27,9 +41,11 @@ pub fn Rehearsal.new(take rules: Rules, plans: Plans) -> Rehearsal fails RulesEr
     result.auction.rules == rules and are_plans_for(result.plans, plans, rules)
   }
 
+  claim if succeeds { result.named.is_empty() }
+
   auction = Auction.new(rules)
   checked = check_plans(plans, auction.rules)
-  Rehearsal { auction, plans: checked }
+  Rehearsal { auction, plans: checked, named: proof_only([]) }
 }
 
 // Plays one round. A bidder that's left out of it bids by its plan, or is silent if it has none.
@@ -37,6 +53,7 @@ pub fn Rehearsal.play(edit self, written: RoundBids) -> PlayedRound fails RoundE
   claim terminates
   claim if fails { identical(self, old self) }
   claim @plans == old @plans and @auction.rules == old @auction.rules
+  claim if succeeds { @named == old @named + written.keys() }
 
   // A plan's bids are never invalid, so only the written ones or the prices can get a round
   // refused.
@@ -45,16 +62,31 @@ pub fn Rehearsal.play(edit self, written: RoundBids) -> PlayedRound fails RoundE
   }
 
   (bids, by_plan) = @add_planned_bids(written)
-  PlayedRound { report: @auction.play(bids), by_plan }
+  spec before = @auction
+  report = @auction.play(bids)
+  @named = proof_only(@named + written.keys())
+  prove every at, bidder in before.rules.bidders {
+    if not written.has(bidder.name) and @plans[at] is some(plan) and is_covered(plan, at, before) {
+      is_covered(plan, at, @auction)
+    }
+  } by {
+    if @plans[at] is some(plan) {
+      stays_covered(plan, at, bids, before, @auction, report.prices)
+    }
+  }
+
+  PlayedRound { report, by_plan }
 }
 
 // All of a round's bids, and the bidders whose plans made theirs.
 fn Rehearsal.add_planned_bids(self, written: RoundBids) -> (RoundBids, Set<Size>) {
   claim terminates
   claim if @auction.is_valid_round(written) { @auction.is_valid_round(result.0) }
+  claim every at in 0..@plans.size { @bids_safely(at, written, result.0) }
 
   var bids = written, by_plan = Set<Size>()
   for at, bidder in @auction.rules.bidders {
+    invariant every done in 0..at { @bids_safely(done, written, bids) }
     invariant if @auction.is_valid_round(written) { @auction.is_valid_round(bids) }
 
     if @plans[at] is some(plan) and not written.has(bidder.name) {
@@ -69,6 +101,7 @@ fn Rehearsal.add_planned_bids(self, written: RoundBids) -> (RoundBids, Set<Size>
 
 // Plays on to the close if no bids need to be written, and passes on each round as it's played.
 pub fn Rehearsal.play_on<E>(edit self, on_round: fn(PlayedRound) fails E) fails E | RoundError {
+  claim @named == old @named and @plans == old @plans
   claim if (old self).needs_written_bids() { identical(self, old self) }
   claim if succeeds and not (old self).needs_written_bids() { @auction.is_closed }
 

@@ -42,7 +42,7 @@ test "a refused round changes nothing" {
     "bo",
     _,
   )
-  expect rehearsal == before
+  expect rehearsal.auction == before.auction and rehearsal.plans == before.plans
 }
 
 test "the rules are checked before the plans" {

@@ -60,6 +60,9 @@ proof fn regions_stay_apart(
     part = if other == at { own } else { earlier }
     added(earlier + own, region.name) == added(part, region.name)
       and reduced(earlier + own, region.name) == reduced(part, region.name)
+      and every price: Int {
+        net_asked(earlier + own, region.name, price) == net_asked(part, region.name, price)
+      }
   }
 }
 
@@ -84,4 +87,94 @@ proof fn choices_are_valid(
   }
 
   prove wanted_after(requests, account.held, regions) == chosen
+}
+
+// No region's risk has fallen, and the total hasn't been raised past the budget.
+spec fn Risk.has_grown_from(self, earlier: Risk, plan: CheckedPlan) -> Bool {
+  @by_region.size == earlier.by_region.size
+    and (every at, amount in @by_region { amount >= earlier.by_region[at] })
+    and if is_under(earlier.total, plan.budget) { is_under(@total, plan.budget) }
+}
+
+// At their clock prices, the chosen blocks are within their values and their regions' risks.
+spec fn is_affordable(
+  plan: CheckedPlan,
+  chosen: [Count],
+  ranges: [PriceRange],
+  risk: Risk,
+) -> Bool {
+  chosen.size == ranges.size == risk.by_region.size and every at, range in ranges {
+    chosen[at] * range.clock <= risk.by_region[at] and plan.is_worth(at, chosen[at], range.clock)
+  }
+}
+
+spec fn given_up_below(reductions: [Reduction], price: Int) -> Int {
+  reductions.sum(it => if it.price < price { it.blocks } else { 0 })
+}
+
+// Ending the round with these blocks at this price is within the region's risk. It's within their
+// values too, unless written bids had already gone past those.
+spec fn is_bearable(
+  plan: CheckedPlan,
+  at: Int,
+  range: PriceRange,
+  held: Int,
+  blocks: Int,
+  price: Int,
+  risk: Int,
+) -> Bool {
+  blocks * price <= risk
+    and if plan.is_worth(at, held, range.start) { plan.is_worth(at, blocks, price) }
+}
+
+// Whichever price a region ends the round at, the most that these bids leave there is bearable.
+spec fn stays_within(
+  plan: CheckedPlan,
+  bids: [Bid],
+  at: Int,
+  name: Text,
+  range: PriceRange,
+  held: Int,
+  risk: Int,
+) -> Bool {
+  every price in range.start..=range.clock {
+    is_bearable(plan, at, range, held, held + net_asked(bids, name, price), price, risk)
+  }
+}
+
+proof fn risk_bounds_debt(
+  plan: CheckedPlan,
+  bids: [Bid],
+  held: [Count],
+  regions: [Region],
+  ranges: [PriceRange],
+  risk: Risk,
+) {
+  require held.size == regions.size == ranges.size == risk.by_region.size
+  require if is_under(value_of(held, ranges.map(range => range.start)), plan.budget) {
+    is_under(risk.total, plan.budget)
+  }
+
+  require every at, region in regions {
+    stays_within(plan, bids, at, region.name, ranges[at], held[at], risk.by_region[at])
+  }
+
+  claim is_safe_for(plan, bids, held, regions, ranges)
+
+  prove every later: List<Count> {
+    every prices: List<Price> {
+      if plan.covers(held, ranges.map(range => range.start))
+          and could_follow(bids, held, later, prices, regions, ranges) {
+        plan.covers(later, prices)
+      }
+    }
+  } by {
+    debt_is_bounded(later, prices, risk.by_region)
+  }
+}
+
+proof fn debt_is_bounded(held: [Count], prices: [Price], risks: [Count]) {
+  require held.size == prices.size == risks.size,
+    every at, blocks in held { blocks * prices[at] <= risks[at] }
+  claim value_of(held, prices) <= risks.sum()
 }

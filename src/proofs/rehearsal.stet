@@ -1,4 +1,4 @@
-// Why play comes to an end.
+// Why play comes to an end, and why a round keeps a bidder within its plan.
 part of rehearsal
 
 spec fn room_to_rise(ranges: [PriceRange]) -> Int {
@@ -7,4 +7,48 @@ spec fn room_to_rise(ranges: [PriceRange]) -> Int {
 
 spec fn fixed_count(ranges: [PriceRange]) -> Int {
   ranges.count(range => range.start == range.clock)
+}
+
+spec fn Rehearsal.bids_safely(self, bidder: Int, written: RoundBids, bids: RoundBids) -> Bool {
+  terms = @auction.rules.bidders.get(bidder) else return false
+  if not written.has(terms.name) and @plans[bidder] is some(plan) {
+    has_safe_bids(plan, bidder, bids, @auction)
+  }
+}
+
+spec fn has_safe_bids(plan: CheckedPlan, bidder: Int, bids: RoundBids, auction: Auction) -> Bool {
+  terms = auction.rules.bidders.get(bidder) else return false
+  own = bids.get(terms.name) else return false
+  is_safe_for(plan, own, auction.book.accounts[bidder].held, auction.rules.regions, auction.ranges)
+}
+
+proof fn stays_covered(
+  plan: CheckedPlan,
+  bidder: Int,
+  bids: RoundBids,
+  before: Auction,
+  later: Auction,
+  prices: [Price],
+) {
+  require has_safe_bids(plan, bidder, bids, before), is_covered(plan, bidder, before)
+  require before.grants_no_more_than_asked(bids, later.book, prices)
+  require prices == later.ranges.map(range => range.start), prices.size == before.ranges.size
+  require every at, range in before.ranges { range.start <= prices[at] <= range.clock }
+  claim is_covered(plan, bidder, later)
+
+  regions = before.rules.regions
+  own = bids[before.rules.bidders[bidder].name]
+  prove every at, region in regions {
+    change_asked(before.requests_of(bids, bidder), region.name, prices[at])
+      == net_asked(own, region.name, prices[at])
+  }
+
+  prove could_follow(
+    own,
+    before.book.accounts[bidder].held,
+    later.book.accounts[bidder].held,
+    prices,
+    regions,
+    before.ranges,
+  )
 }
