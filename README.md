@@ -2,7 +2,7 @@
 
 A library for rehearsing a rising-price auction of regional radio licenses, and a small command that
 drives it. It takes the rules and each round's bids, reports the accepted demand after each round,
-and ends with the winners and their payments.
+and ends with the winners and their payments. Bids are written by hand, or made by [plans](#plans).
 
 ## Running it
 
@@ -23,8 +23,8 @@ That prints [example/report.txt](example/report.txt), which ends:
 
 If the auction is still open, the report ends with the next round's prices. So to rehearse, begin
 with `tmp/main example/rules.json`, and then add one round at a time to a file of bids. The command
-exits with 1 if the rules or a round are refused, with 2 if a file or the command line can't be
-read, and with 3 if output was lost.
+exits with 1 if the rules, a plan or a round are refused, with 2 if a file or the command line can't
+be read, and with 3 if output was lost.
 
 **The rules** ([example](example/rules.json)) are all names and whole numbers.
 
@@ -41,7 +41,7 @@ first such region.
 
 **The bids** ([example](example/bids.json)) are a list of rounds. A round has a list of changes under
 each bidder's name. An empty list keeps the bidder's demand, at up to the clock prices. A bidder
-that's left out asks to drop everything at the start prices.
+that's left out, and has no plan, asks to drop everything at the start prices.
 
 | `type` | Fields | Meaning |
 |-|-|-|
@@ -75,6 +75,69 @@ without an upward switch, an addition may wait for points.
 6. If no region has excess demand, the auction closes, and each bidder pays the final prices.
 
 [NOTES.md](NOTES.md) has the finer rules, and the choices made where the spec is silent.
+
+## Plans
+
+A *plan* bids for a bidder, so that nobody has to write its bids.
+
+    tmp/main example/rules.json --plans example/plans.json
+
+That prints [example/planned_report.txt](example/planned_report.txt), which ends:
+
+    Closed after 3 rounds
+
+    Winner   Pays  Blocks
+    Aster   1,650  1 in Coast, 1 in Hills
+    Birch   2,850  2 in Coast, 1 in Hills
+    Cedar   1,650  1 in Coast, 1 in Hills
+
+    Revenue  6,150
+    Unsold   none
+
+    Bidder  Worth  Gain
+    Aster   2,020   370
+    Birch   3,180   330
+    Cedar   1,950   300
+
+A plan's bids end in "(by plan)". The last table has a row for each bidder with a plan, in the order
+of the rules. Worth is the value of the blocks that it won. Gain is worth less payment, and written
+bids can make it negative.
+
+**The plans** ([example](example/plans.json)) are under their bidders' names. Their numbers are
+positive and whole.
+
+| Field | Meaning |
+|-|-|
+| `values` | Under a region's name, what its first, second and later blocks are worth. Unlisted blocks are worth nothing |
+| `budget` | Optional. The most that the plan lets its bidder owe |
+
+A plan is refused before any round if its bidder or a region is unknown, if a region's values rise,
+or if all its values total more than 2^63 - 1. The message names its bidder.
+
+**Who bids.** In a written round, a bidder that's named bids as written, even an empty list. One
+that's left out bids by its plan, or is silent if it has none. After the written rounds, play goes
+on while every bidder has a plan or no eligibility left. Otherwise the report ends with the next
+prices. So to face planned rivals round by round, give yourself no plan, and pass your bids too.
+
+**How a plan bids.** Reductions may be held back, so a plan tracks its *risk* in each region: the
+most that it could owe there after this round. That begins as blocks held times start price. Each
+choice and reduction below may raise it, and nothing lowers it.
+
+1. It lists the blocks that are worth at least their clock price, by value less clock price, per
+   point, highest first, compared exactly. Ties go by the rules' order of regions, and then first
+   block first.
+2. It goes down the whole list. It chooses each block that, with those chosen before, fits the
+   supply, both caps and eligibility, and keeps both of these within the budget:
+   - Total risk, with this region's raised to its chosen blocks times its clock price.
+   - This block's clock price, plus each earlier choice's clock price raised by one increment and
+     rounded up. This leaves room for next round's rise.
+3. It bids region by region, in the rules' order. It adds, in one bid, chosen blocks beyond those
+   held. It reduces held blocks beyond those chosen, last block first. The kth block's price is the
+   highest in the round's range that's at most its value and keeps total risk within the budget,
+   with this region's raised to k times that price. Failing that, it's the start price. A region's
+   reductions at one price form one bid.
+
+A plan never switches. Its bids are processed just as if they were written.
 
 ## The library
 
@@ -111,6 +174,36 @@ fn main() {
 }
 ```
 
+For plans, use a `Rehearsal` ([src/rehearsal.stet](src/rehearsal.stet)), which holds an auction. Its
+`play` takes a written round, and `play_on` or `play_on_quietly` plays the rounds after those.
+
+```stet
+import radio/auction/plans { Plan, Plans }
+import radio/auction/rehearsal { Rehearsal }
+import radio/auction/rules { Bidder, Region, Rules }
+
+fn main() {
+  rules = Rules {
+    regions: [Region { name: "Coast", supply: 1, points: 1, opening_price: 100 }],
+    bidders: [Bidder { name: "Aster", eligibility: 1 }, Bidder { name: "Birch", eligibility: 1 }],
+    increment_percent: 10,
+    activity_percent: 80,
+  }
+
+  var plans = Plans()
+  plans["Aster"] = Plan { values: Map.of_pairs([("Coast", [150])]) }
+  plans["Birch"] = Plan { values: Map.of_pairs([("Coast", [200])]), budget: 125 }
+
+  var rehearsal = Rehearsal.new(rules, plans), prices = List<Int>()
+  rehearsal.play_on(played => prices.push(played.report.prices[0]))
+  Console.print("prices {prices}")  // prices [100, 110, 121, 125]
+
+  if rehearsal.scores() is some(scores) {
+    Console.print("gains {scores.map(score => score.gain)}")  // gains [25, 0]
+  }
+}
+```
+
 ## What's proved, and what's tested
 
 **Proved** of the library, for every call that doesn't hit a run-time check (see below):
@@ -140,25 +233,45 @@ fn main() {
   which a block left, or the start price if none did. So it never falls, and it ends the round no
   higher than the price of any reduction or switch that's held back there, wholly or in part. The
   next clock price is one increment higher.
+- No bidder ends a round with more in a region than its bids ask for at the price there.
 - The auction closes just when no region has excess demand. Each block is then sold once or unsold.
   Each bidder with a block is listed as a winner just once, and pays the final prices for the blocks
   that it holds. Nobody else is listed.
+- Plans are refused just when a bidder or a region is unknown, a region's values rise or a plan's
+  total is too large. Otherwise each bidder gets the values and the budget that are under its name.
+- A bidder with a plan that no written round names never owes more than its budget, or more for a
+  block than its value, after any round and whatever its rivals do.
+- A plan's bids are never invalid, even after written rounds: if the written part of an open
+  auction's round is valid, the round is only refused if prices grow too high.
+- When every bidder has a plan, playing on comes to an end. The auction is then closed, unless a
+  round was refused because prices grew too high.
 
 **Only tested:**
 
 - That the draw is fair, and made afresh each round from the seed.
-- Which reason is given for refusing rules or a round.
+- Which reason is given for refusing rules, a plan or a round.
+- Which blocks a plan chooses, and the prices of its reductions. The proofs above would also hold of
+  a plan that never bid for anything.
+- That a bidder with a plan bids as written when it's named, which bids are marked as a plan's, and
+  each plan's worth and gain.
 - All of the command: reading its files, the words and numbers that it prints, and its exit codes.
-- How long a round takes. That it finishes is proved, but not that it does so soon (see below).
+- How long a round or an auction takes. That it finishes is proved, but not that it does so soon
+  (see below).
 
-Random auctions are compared with a plain model, round by round and order by order.
+Random auctions, with and without plans, are compared with a plain model, round by round and order
+by order.
 
 **Checked at run time:** that no holding goes below zero, no sum overflows and no position is out of
-range. The checks on the rules and the bids are meant to refuse such input first. That's only
-tested, by random auctions with small numbers and with numbers up to 2^63 - 1.
+range. The checks on the rules, the plans and the bids are meant to refuse such input first. That's
+only tested, by random auctions with small numbers and with numbers up to 2^63 - 1.
 
 An auction with 400 regions, 60 bidders and 42 rounds takes under a second, and one with 8,000
 regions and 80 bidders about 5 s and 500 MB. Memory grows with the regions times the bidders.
+
+With 400 regions of 14 blocks and 60 plans that value every block, 42 rounds take under a second.
+The 389 rounds of a 1% increment take 5 s. Time grows with the rounds and with the blocks that plans
+choose or hold. If demand only just exceeds supply, few prices rise in each round, and an auction of
+that size can take 6,000 rounds, 10 s and 350 MB of report.
 
 Two kinds of round are slower than their size suggests, and both need thousands of bids to matter.
 

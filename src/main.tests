@@ -7,6 +7,8 @@ import ./rules { Bidder, Count, Name, Positive, Region }
 const example_rules: [u8] = embed "../example/rules.json"
 const example_bids: [u8] = embed "../example/bids.json"
 const example_report: [u8] = embed "../example/report.txt"
+const example_plans: [u8] = embed "../example/plans.json"
+const planned_report: [u8] = embed "../example/planned_report.txt"
 const largest = "9223372036854775807"
 
 fn with_example(scene: fn()) {
@@ -25,6 +27,14 @@ fn run_bids(bids: Str) -> CommandResult {
 test "the example is played to its close" with scenarios {
   with_example(() => {
     expect run_command("rules bids") == CommandResult { stdout: example_report.utf8_lossy() }
+  })
+}
+
+test "the example's plans play to its close" with scenarios {
+  with_example(() => {
+    write_file("plans", example_plans)
+    expect run_command("rules --plans plans")
+      == CommandResult { stdout: planned_report.utf8_lossy() }
   })
 }
 
