@@ -270,8 +270,9 @@ regions and 80 bidders about 5 s and 500 MB. Memory grows with the regions times
 
 With 400 regions of 14 blocks and 60 plans that value every block, 42 rounds take under a second.
 The 389 rounds of a 1% increment take 5 s. Time grows with the rounds and with the blocks that plans
-choose or hold. If demand only just exceeds supply, few prices rise in each round, and an auction of
-that size can take 6,000 rounds, 10 s and 350 MB of report.
+choose or hold: 1,000 blocks in each region take 40 s and 1 GB, from 156 MB of plans. If demand only
+just exceeds supply, few prices rise in each round, so even with one block in each region an auction
+can take 6,000 rounds, 10 s and 350 MB of report.
 
 Two kinds of round are slower than their size suggests, and both need thousands of bids to matter.
 
