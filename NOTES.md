@@ -1,9 +1,11 @@
 # Notes
 
 ## Open questions
-- A plan is refused if "its values total more than 2^63 - 1". Is that the plan's values, or one
-  region's? We add up all that the plan lists, in every region and even beyond the supply, since
-  that also keeps its Worth within the limit.
+- What should the clock price be if the nearest multiple of a region's step isn't above its start
+  price? With a 10% increment and a step of 100, 120 gives 132 and so 100, and 100 stays at 100 for
+  ever. That would break rules 5 and 12, so there, and only there, we take the first multiple above
+  the start price: 200 in both cases. That can be far more than one increment. A plan leaves room
+  for that same price.
 
 ## Rules that must always hold
 1. A withdrawal never leaves a wanted block unsold: a reduction or a switch is accepted only as far
@@ -22,6 +24,9 @@
 11. A plan's bids are never invalid, even after hand-written rounds.
 12. When every bidder has a plan, the auction closes, unless a round is refused because prices grow
     too high.
+13. After the first round, every clock price that's offered in a region with a step is a multiple of
+    that step.
+14. With no steps, or steps of 1, every report is just as it was before there were steps.
 
 ## Other rules
 - Both kinds of cap hold: a region's cap on the blocks that any one bidder holds there, and a
@@ -50,6 +55,9 @@
   eligibility shrinks. Of several limits it names the first: supply, the bidder's cap, eligibility.
 - The activity rule applies from the first round. Eligibility is rounded down, and an increment up.
 - Every region gets a clock price, even one without excess demand, since bids may bring it some.
+- A clock price is worked out to a whole unit first, and then rounded to its region's step. Only the
+  rounded figure has to fit within 2^63 - 1.
+- A `price_step` that's left out is 1. It can't be `null`, just as `seed` can't.
 - Names are compared exactly. They can't be blank, or repeat among the regions or the bidders.
 - An unknown or repeated field in a file is refused.
 - Too large a supply is given as the reason before any other for refusing rules. A number above
@@ -60,6 +68,8 @@
   outcome.
 - A plan needs `values`, but they may be empty, as may a region's list. Equal values don't rise.
   Values beyond a region's supply or cap are allowed, and never bid for.
+- The limit of 2^63 - 1 is on all of a plan's values together, in every region and even beyond the
+  supply.
 - Every file is read before anything is refused, and the rules are checked before the plans. Of
   several bad plans, the first in the file is named.
 - A plan that has nothing to change hands in an empty list, so it isn't silent and has no row.
