@@ -17,7 +17,7 @@ import ./orders {
   sort_by_price, switches_have_room,
 }
 import ./rules {
-  Count, Positive, Price, Region, Rules, RulesError, clock_price, next_eligibility, raised_once,
+  Count, Positive, Price, Region, Rules, RulesError, clock_above, clock_price, next_eligibility,
   total_covers_each, total_fits, total_for,
 }
 
@@ -199,8 +199,9 @@ pub fn Auction.play(edit self, bids: RoundBids) -> RoundReport fails RoundError 
   }
 
   claim if succeeds and not @is_closed {
-    every range in @ranges {
-      range.start < range.clock == raised_once(range.start, @rules.increment_percent)
+    every at, range in @ranges {
+      step = @rules.regions[at].price_step
+      range.start < range.clock == clock_above(range.start, @rules.increment_percent, step)
     }
   }
 
@@ -253,9 +254,10 @@ spec fn has_each_once(draw: [Size], bidder_count: Int) -> Bool {
     and every bidder in 0..bidder_count { draw.count(each => each == bidder) == 1 }
 }
 
-// Whether the value of all blocks would fit in an Int at one increment above the clock prices.
+// Whether the value of all blocks would fit in an Int at the highest that the next clock prices
+// could be.
 pub spec fn Auction.has_room_to_rise(self) -> Bool {
-  highest = @ranges.map(range => raised_once(range.clock, @rules.increment_percent))
+  highest = @rules.clocks_above(@ranges.map(range => range.clock))
   total_for(@rules.regions, highest) <= Int.max_value()
 }
 
@@ -386,7 +388,7 @@ fn Auction.collect_orders(self, bids: RoundBids, draw: [Size]) -> List<Order> {
 
 // Every region's clock runs, even without excess demand, since a switch may bring it some.
 fn next_ranges(rules: Rules, prices: [Price]) -> List<PriceRange> {
-  spec clocks = prices.map(start => raised_once(start, rules.increment_percent))
+  spec clocks = rules.clocks_above(prices)
 
   proved require prices.size == rules.regions.size
   claim succeeds == (total_for(rules.regions, clocks) <= Int.max_value())
@@ -397,9 +399,10 @@ fn next_ranges(rules: Rules, prices: [Price]) -> List<PriceRange> {
   }
 
   proof total_covers_each(rules.regions, clocks)
-  ranges = prices.map(start => PriceRange {
-    start,
-    clock: clock_price(start, rules.increment_percent) else fail RoundError.prices_too_high,
+  ranges = List.filled_by(prices.size, at => PriceRange {
+    start: prices[at],
+    clock: clock_price(prices[at], rules.increment_percent, rules.regions[at].price_step)
+      else fail RoundError.prices_too_high,
   })
 
   // This is what keeps the payments within an Int.

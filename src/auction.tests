@@ -238,6 +238,35 @@ test "prices that would outgrow an Int are refused" {
   expect auction.play_both([reduce("north", 2, 200)], []).prices == [200, 50]
 }
 
+fn contested_in_steps(price_step: Positive) -> Auction {
+  var rules = small_rules()
+  rules.regions[0].price_step = price_step
+  contested(rules)
+}
+
+test "a price rises in every round of excess demand, however coarse its step" {
+  (step, prices) = each((25, [125, 150, 175]), (70, [140, 210, 280]), (500, [500, 1000, 1500]))
+  var auction = contested_in_steps(step)
+  for price in prices { expect auction.play_both([], []).prices == [price, 50] }
+}
+
+test "price order goes by the range up to the rounded clock price" {
+  var rules = small_rules()
+  rules.regions[0].price_step = 120
+  var auction = Auction.new(rules)
+  _ = auction.play_both([add("north", 2), add("south", 1)], [add("north", 1)])
+
+  // 107 is 7/20 of the way to 120, where it would be 7/10 of the way to 110. 52 is 2/5 of its way.
+  report = auction.play_both([reduce("south", 1, 52), reduce("north", 1, 107)], [])
+  expect report.orders.map(order => order.price) == [107, 52]
+}
+
+test "prices are refused if it's their step that makes the total outgrow an Int" {
+  half = Int.max_value() / 2
+  expect contested_in_steps(half - 55).ranges[0].clock == half - 55
+  expect contested_in_steps(half - 54) fails RoundError.prices_too_high
+}
+
 test "an auction with nobody in it closes at once" {
   var auction = Auction.new(Rules { ..small_rules(), bidders: [] })
   expect auction.play(Map()).demand == [0, 0] and auction.is_closed

@@ -57,6 +57,7 @@ fn random_rules(edit rng: random.Rng) -> Rules {
       points: any_size(edit rng),
       opening_price: any_size(edit rng),
       cap: if rng.chance(0.2) { any_size(edit rng) } else { none },
+      price_step: if rng.chance(0.4) { any_size(edit rng) } else { 1 },
     }),
     bidders: List.filled_by(rng.between(2, 4), at => Bidder {
       name: "bidder {at}",

@@ -151,6 +151,18 @@ fn Model.obstacle(self, request: Request) -> Limit? {
   }
 }
 
+// Walks up the multiples of the step that are above the price, while the next is at least as near.
+fn Model.next_clock(self, region: Region, price: Int) -> Int {
+  whole = (price * (100 + @rules.increment_percent)).ceil_div(100)
+  var clock = price + 1
+  while clock % region.price_step != 0 { clock += 1 }
+  while (clock + region.price_step - whole).abs() <= (clock - whole).abs() {
+    clock += region.price_step
+  }
+
+  clock
+}
+
 // Each request joins a queue in price order, and the queue is retried after every change.
 fn Model.play(edit self, bids: RoundBids, draw: [Size]) -> List<Request> {
   var queue = List<Request>()
@@ -176,7 +188,7 @@ fn Model.play(edit self, bids: RoundBids, draw: [Size]) -> List<Request> {
     }
 
     @price[name] = price
-    @clock[name] = (price * (100 + @rules.increment_percent)).ceil_div(100)
+    @clock[name] = @next_clock(region, price)
   }
 
   for bidder in 0..@held.size {
@@ -196,6 +208,7 @@ fn random_rules(edit rng: random.Rng) -> Rules {
       points: rng.between(1, 3),
       opening_price: rng.between(1, 60),
       cap: if rng.chance(0.3) { rng.below(4) } else { none },
+      price_step: if rng.chance(0.4) { rng.between(2, 12) } else { 1 },
     }),
     bidders: List.filled_by(rng.between(2, 6), at => Bidder {
       name: "bidder {at}",
@@ -268,6 +281,10 @@ fn compare(seed: Int) -> List<List<Request>> {
     expect report.accounts.map(it => it.eligibility) == model.eligibility
     expect report.prices == model.price.values()
     expect auction.is_closed == rules.regions.all(it => demand(model.held, it.name) <= it.supply)
+    if not auction.is_closed {
+      expect auction.ranges.map(range => Int(range.clock)) == model.clock.values()
+    }
+
     rounds.push(queue)
   }
 

@@ -19,7 +19,8 @@ pub data Region is Json {
   supply: Positive,  // How many identical blocks are for sale, up to `max_supply`.
   points: Positive,  // The eligibility points that each block takes up.
   opening_price: Price,
-  cap: Count? = none,  // The most blocks that any one bidder may hold here.
+  cap: Count? = none,        // The most blocks that any one bidder may hold here.
+  price_step: Positive = 1,  // Clock prices after the first round are multiples of this.
 }
 
 pub data Bidder is Json {
@@ -31,7 +32,7 @@ pub data Bidder is Json {
 pub data Rules is Json {
   regions: List<Region>,
   bidders: List<Bidder>,
-  increment_percent: Positive,  // How far a price can rise in one round.
+  increment_percent: Positive,  // How far a price can rise in one round, before it's rounded.
   activity_percent: Percent,  // How much of its eligibility a bidder has to use to keep all of it.
   seed: Int = 0,  // Decides the draws that break ties.
 }
@@ -155,19 +156,42 @@ internal fn add_increment(price: Price, increment_percent: Positive) -> i128 {
   price + (i128(price) * increment_percent + 99) / 100
 }
 
+// The clock price of a round that starts at `start`: one increment higher, to the nearest step.
+// Halfway rounds up. It's never less than the first step above `start`, or a coarse step would hold
+// a price still for ever, or lower it.
+pub spec fn clock_above(start: Int, increment_percent: Int, step: Positive) -> Int {
+  nearest = (2 * raised_once(start, increment_percent) + step) / (2 * step)
+  max(nearest, start / step + 1) * step
+}
+
+// The same for code, where the result may not fit in an Int.
+internal fn wide_clock_price(start: Price, increment_percent: Positive, step: Positive) -> i128 {
+  claim result == clock_above(start, increment_percent, step)
+
+  nearest = (add_increment(start, increment_percent) + step / 2) / step
+  max(nearest, i128(start / step) + 1) * step
+}
+
 // The highest price of a round that starts at `start`, or none if it doesn't fit in an Int.
-internal fn clock_price(start: Price, increment_percent: Positive) -> Price? {
-  spec exact = raised_once(start, increment_percent)
+internal fn clock_price(start: Price, increment_percent: Positive, step: Positive) -> Price? {
+  spec exact = clock_above(start, increment_percent, step)
 
   claim if result is some(clock) { start < clock == exact } else { exact > Int.max_value() }
 
-  // It's the increment, rounded up to a whole unit.
-  claim if result is some(clock) {
+  // With a step of 1, it's the increment, rounded up to a whole unit.
+  claim if step == 1 and result is some(clock) {
     (clock - start - 1) * 100 < start * increment_percent <= (clock - start) * 100
   }
 
-  clock = add_increment(start, increment_percent)
+  clock = wide_clock_price(start, increment_percent, step)
   if clock > Int.max_value() { none } else { Int(clock) }
+}
+
+// The clock prices of a round that starts at these prices, with one for each region.
+pub spec fn Rules.clocks_above(self, starts: [Price]) -> [Int] {
+  range_list(0, @regions.size).map(at => {
+    clock_above(starts.get(at) else 0, @increment_percent, @regions.get(at)?.price_step else 1)
+  })
 }
 
 // The eligibility that's left to a bidder whose accepted demand uses `activity` points.

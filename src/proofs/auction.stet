@@ -15,11 +15,8 @@ proof fn keeps_turns(
 
 proof fn total_rises_with_prices(rules: Rules, prices: [Price], ranges: [PriceRange]) {
   require prices.size == ranges.size, every at, range in ranges { prices[at] <= range.clock }
-  claim total_for(rules.regions, prices.map(price => raised_once(price, rules.increment_percent)))
-    <= total_for(
-      rules.regions,
-      ranges.map(range => raised_once(range.clock, rules.increment_percent)),
-    )
+  claim total_for(rules.regions, rules.clocks_above(prices))
+    <= total_for(rules.regions, rules.clocks_above(ranges.map(range => range.clock)))
 }
 
 proof fn is_drawn_once(draw: [Size], done: Int) {
