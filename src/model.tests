@@ -342,17 +342,17 @@ fn Model.planned_bids(self, bidder: Int, plan: Plan) -> List<Bid> {
     it => (@clock[it.region.name] - worth_of(plan, it.region.name, it.nth)) * 6 / it.region.points
   )
 
-  var chosen = List<Text>()
+  var chosen = List<Region>()
   for block in listed {
     name = block.region.name
     var more = copy counts
     more[name] += 1
     at_risk = raised(risk, name, more[name] * @clock[name])
-    later = chosen.sum(it => (@clock[it] * (100 + @rules.increment_percent)).ceil_div(100))
+    later = chosen.sum(it => @next_clock(it, @clock[it.name]))
     if @may_hold(bidder, more)
         and is_in_budget(plan, at_risk.values().sum())
         and is_in_budget(plan, @clock[name] + later) {
-      chosen.push(name)
+      chosen.push(block.region)
       counts = more
       risk = at_risk
     }

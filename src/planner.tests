@@ -81,6 +81,18 @@ test "the budget has to cover a rise in each earlier choice, rounded up block by
   expect scene.chosen(plan_of([("north", [500, 500, 500])], budget)) == [chosen, 0]
 }
 
+test "the rise that the budget has to cover goes by the step of the earlier choice's region" {
+  // One increment makes 110 into 121. The nearest multiple of 100 would be a fall, so it's 200.
+  (price_step, next_clock) = each((10, 120), (25, 125), (100, 200))
+  scene = Scene {
+    north: Region { ..Scene {}.north, price_step },
+    south: Region { ..Scene {}.south, price_step: 55 },
+  }
+
+  (budget, chosen) = each((next_clock + 109, 0), (next_clock + 110, 1))
+  expect scene.chosen(plan_of([("north", [500]), ("south", [400])], budget)) == [1, chosen]
+}
+
 test "having no budget isn't the same as having the largest" {
   scene = Scene { increment_percent: Int.max_value() }
   expect scene.chosen(plan_of([("north", [500, 500, 500])])) == [3, 0]

@@ -63,6 +63,13 @@ test "play goes on to the close if every bidder has a plan or no eligibility" {
   expect rehearsal.prices_played_on() == []
 }
 
+test "play goes on to the close even if the nearest step is never above the price" {
+  var rules = rules_for(eligibility_of_cy: 0)
+  rules.regions[0].price_step = each(100, 1000)
+  var rehearsal = Rehearsal.new(rules, two_plans())
+  expect rehearsal.prices_played_on() == [100, 125] and rehearsal.auction.is_closed
+}
+
 test "play waits for a bidder without a plan until its eligibility is gone" {
   var rehearsal = Rehearsal.new(rules_for(), two_plans())
   expect rehearsal.prices_played_on() == []

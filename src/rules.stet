@@ -152,7 +152,7 @@ pub spec fn raised_once(price: Int, increment_percent: Int) -> Int {
 }
 
 // The same for code, where the result may not fit in an Int.
-internal fn add_increment(price: Price, increment_percent: Positive) -> i128 {
+fn add_increment(price: Price, increment_percent: Positive) -> i128 {
   price + (i128(price) * increment_percent + 99) / 100
 }
 
