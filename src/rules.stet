@@ -168,7 +168,10 @@ pub spec fn clock_above(start: Int, increment_percent: Int, step: Positive) -> I
 internal fn wide_clock_price(start: Price, increment_percent: Positive, step: Positive) -> i128 {
   claim result == clock_above(start, increment_percent, step)
 
-  nearest = (add_increment(start, increment_percent) + step / 2) / step
+  raised = add_increment(start, increment_percent)
+  if step == 1 { return raised }  // Plans call this for each block, and dividing is slow.
+
+  nearest = (raised + step / 2) / step
   max(nearest, i128(start / step) + 1) * step
 }
 
