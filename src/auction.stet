@@ -41,6 +41,13 @@ pub type Auction {
   // Bidders may have to take turns a block at a time, so this is what bounds a round's turns.
   claim every region in @rules.regions { region.supply <= 10_000 }
 
+  // After the first round, every clock price that's offered is a rise, to a multiple of its step.
+  claim if @rounds_played > 0 and not @is_closed {
+    every at, range in @ranges {
+      range.start < range.clock and range.clock % @rules.regions[at].price_step == 0
+    }
+  }
+
   // An auction only closes once there's a block for everyone who wants one.
   claim if @is_closed {
     every at, region in @rules.regions { @book.demand[at] <= region.supply }
@@ -399,11 +406,17 @@ fn next_ranges(rules: Rules, prices: [Price]) -> List<PriceRange> {
   }
 
   proof total_covers_each(rules.regions, clocks)
+  prove every at, region in rules.regions {
+    clock_above(prices[at], rules.increment_percent, region.price_step) == clocks[at]
+  }
+
   ranges = List.filled_by(prices.size, at => PriceRange {
     start: prices[at],
     clock: clock_price(prices[at], rules.increment_percent, rules.regions[at].price_step)
       else fail RoundError.prices_too_high,
   })
+
+  prove ranges.map(range => range.clock) == clocks
 
   // This is what keeps the payments within an Int.
   if not total_fits(rules.regions, ranges.map(range => range.clock)) {

@@ -181,6 +181,15 @@ internal fn clock_price(start: Price, increment_percent: Positive, step: Positiv
 
   claim if result is some(clock) { start < clock == exact } else { exact > Int.max_value() }
 
+  // It's a multiple of the step, and within half a step of one increment's rise. It's only higher
+  // than that if one step less would be no rise at all.
+  claim if result is some(clock) {
+    rounded_by = clock - raised_once(start, increment_percent)
+    clock % step == 0
+      and -step < 2 * rounded_by
+      and (2 * rounded_by <= step or clock - step <= start)
+  }
+
   // With a step of 1, it's the increment, rounded up to a whole unit.
   claim if step == 1 and result is some(clock) {
     (clock - start - 1) * 100 < start * increment_percent <= (clock - start) * 100
