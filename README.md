@@ -30,14 +30,25 @@ be read, and with 3 if output was lost.
 
 | Field | Meaning |
 |-|-|
-| `regions` | Each has a `name`, a `supply` of blocks, the `points` that a block takes up, an `opening_price`, and an optional `cap` on one bidder's blocks there |
+| `regions` | Each has a `name`, a `supply` of blocks, the `points` that a block takes up, an `opening_price`, an optional `cap` on one bidder's blocks there, and an optional `price_step` |
 | `bidders` | Each has a `name`, its `eligibility` points, and an optional `cap` on its blocks in all |
-| `increment_percent` | How far a price can rise in a round |
+| `increment_percent` | How far a price can rise in a round, before it's rounded to a step |
 | `activity_percent` | How much of its eligibility a bidder has to use to keep all of it |
 | `seed` | Optional. It decides the draws that break ties |
 
 A region's `supply` may be at most 10,000. Rules with more are refused, and the message names the
 first such region.
+
+**A `price_step` makes a region's clock prices round figures.** It's a positive whole number, and 1
+if it's left out. The library's `Region` has the same field.
+
+    {"name": "Coast", "supply": 4, "points": 2, "opening_price": 1230, "price_step": 50}
+
+The start price is raised by one increment, up to a whole unit, and then rounded to the nearest
+multiple of the step. Halfway rounds up. With a 10% increment, 1,230 gives 1,353 and so 1,350. A
+clock price has to be a rise, so if that multiple isn't above the start price, the first one that is
+takes its place: with a step of 500, 1,000 gives 1,500. The opening price isn't rounded. A bid may
+name any whole price in the round's range, and a region's price may stop there.
 
 **The bids** ([example](example/bids.json)) are a list of rounds. A round has a list of changes under
 each bidder's name. An empty list keeps the bidder's demand, at up to the clock prices. A bidder
@@ -60,8 +71,8 @@ without an upward switch, an addition may wait for points.
 
 ## How a round goes
 
-1. Each region has a start price, and a clock price that's one increment higher. In the first round,
-   both are the opening price.
+1. Each region has a start price, and a clock price that's one increment higher, rounded to its
+   step. In the first round, both are the opening price.
 2. Bids go by how far along that range their price is. An addition counts as being at the start
    price, so it ties with the reductions and switches there, and goes ahead of all others. Ties
    between bidders go by the round's draw, and a bidder's own ties in the order that it listed them.
@@ -130,7 +141,7 @@ choice and reduction below may raise it, and nothing lowers it.
    supply, both caps and eligibility, and keeps both of these within the budget:
    - Total risk, with this region's raised to its chosen blocks times its clock price.
    - This block's clock price, plus each earlier choice's clock price raised by one increment and
-     rounded up. This leaves room for next round's rise.
+     rounded to its region's step, just as a clock price is. This leaves room for next round's rise.
 3. It bids region by region, in the rules' order. It adds, in one bid, chosen blocks beyond those
    held. It reduces held blocks beyond those chosen, last block first. The kth block's price is the
    highest in the round's range that's at most its value and keeps total risk within the budget,
@@ -211,8 +222,8 @@ fn main() {
 - An auction opens with nothing held, at the rules' prices and eligibility. Rules are refused just
   when a region has more than 10,000 blocks, a name repeats or a total is too large.
 - A round with invalid bids, as NOTES.md and the rule on upward switches define them, is refused. A
-  valid round of an open auction is accepted, unless the value of all blocks at one increment above
-  the clock prices would exceed 2^63 - 1. A refused round changes nothing.
+  valid round of an open auction is accepted, unless the value of all blocks would exceed 2^63 - 1
+  at the clock prices that would follow this round's. A refused round changes nothing.
 - A round's report has one order for each bid that was handed in, with that bid's bidder, regions,
   size and price. Its only other orders give up a silent bidder's blocks at the start prices.
 - The orders are in price order across all regions. Ties go by the report's draw, which has each
@@ -231,8 +242,10 @@ fn main() {
   while an earlier reduction or switch there is still waiting.
 - A price reaches the clock price while demand exceeds supply. Otherwise it's the highest price at
   which a block left, or the start price if none did. So it never falls, and it ends the round no
-  higher than the price of any reduction or switch that's held back there, wholly or in part. The
-  next clock price is one increment higher.
+  higher than the price of any reduction or switch that's held back there, wholly or in part.
+- After the first round, every clock price of an open auction is above its start price, and is a
+  multiple of its region's step. Of those multiples it's the nearest to one increment's rise, and
+  the higher of two that tie. With a step of 1, it's just one increment higher.
 - No bidder ends a round with more in a region than its bids ask for at the price there.
 - The auction closes just when no region has excess demand. Each block is then sold once or unsold.
   Each bidder with a block is listed as a winner just once, and pays the final prices for the blocks
@@ -250,16 +263,17 @@ fn main() {
 
 - That the draw is fair, and made afresh each round from the seed.
 - Which reason is given for refusing rules, a plan or a round.
-- Which blocks a plan chooses, and the prices of its reductions. The proofs above would also hold of
-  a plan that never bid for anything.
+- Which blocks a plan chooses, the room that it leaves for next round's rise, and the prices of its
+  reductions. The proofs above would also hold of a plan that never bid for anything.
+- That with no steps, or steps of 1, whole reports are as they were before there were steps.
 - That a bidder with a plan bids as written when it's named, which bids are marked as a plan's, and
   each plan's worth and gain.
 - All of the command: reading its files, the words and numbers that it prints, and its exit codes.
 - How long a round or an auction takes. That it finishes is proved, but not that it does so soon
   (see below).
 
-Random auctions, with and without plans, are compared with a plain model, round by round and order
-by order.
+Random auctions, with and without plans and steps, are compared with a plain model, round by round
+and order by order.
 
 **Checked at run time:** that no holding goes below zero, no sum overflows and no position is out of
 range. The checks on the rules, the plans and the bids are meant to refuse such input first. That's
