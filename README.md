@@ -217,63 +217,73 @@ fn main() {
 
 ## What's proved, and what's tested
 
-**Proved** of the library, for every call that doesn't hit a run-time check (see below):
+The proofs are about the library, and hold for every call that a run-time check doesn't stop (see
+below). The command is only tested.
+
+**Proved of an `Auction`,** for the bids that it's given:
 
 - An auction opens with nothing held, at the rules' prices and eligibility. Rules are refused just
   when a region has more than 10,000 blocks, a name repeats or a total is too large.
 - A round with invalid bids, as NOTES.md and the rule on upward switches define them, is refused. A
-  valid round of an open auction is accepted, unless the value of all blocks would exceed 2^63 - 1
-  at the clock prices that would follow this round's. A refused round changes nothing.
-- A round's report has one order for each bid that was handed in, with that bid's bidder, regions,
-  size and price. Its only other orders give up a silent bidder's blocks at the start prices.
-- The orders are in price order across all regions. Ties go by the report's draw, which has each
-  bidder once, and then as the bidder listed them. This doesn't tell two identical bids apart.
-- Holdings change by just what the report accepts, which is at most what each order asks. A switch
+  refused round changes nothing.
+- A valid round of an open auction is only refused if *prices grow too high*: one more rise after
+  this round's clock prices would take the value of all blocks above 2^63 - 1.
+- A round's report lists each bid that was handed in, once and unchanged. The only bids that it adds
+  give up a silent bidder's blocks at the start prices.
+- The bids are in price order across all regions. Ties go by the round's draw, which has each bidder
+  once, and then as the bidder listed them.
+- Bids take turns. A bid only gets a turn if no earlier one has room to move a block, and it's then
+  accepted as far as there's room.
+- Every round finishes, and by then no bid has room for one more block. Each bid that's held back
+  names the limit that one more block would break.
+- Holdings change by just what the report accepts, which is at most what each bid asks. A switch
   removes and adds the same whole number of blocks.
 - A region that any block leaves, by a reduction or a switch, ends the round with demand at least
   equal to its supply. No other region's demand falls.
 - Holdings never exceed a region's cap, a bidder's cap or its eligibility.
 - Eligibility never increases. It shrinks just when a bidder's activity is under the required share.
-- Every round finishes, and by then no order has room for one more block. Each order that's held
-  back names the limit that one more block would break.
-- Orders take turns. A turn only goes to an order if no earlier one has room, and accepts all that
-  it has room for.
 - Only a lack of excess demand ever holds back a reduction or a switch. No block leaves a region
   while an earlier reduction or switch there is still waiting.
-- A price reaches the clock price while demand exceeds supply. Otherwise it's the highest price at
-  which a block left, or the start price if none did. So it never falls, and it ends the round no
-  higher than the price of any reduction or switch that's held back there, wholly or in part.
-- After the first round, every clock price of an open auction is above its start price, and is a
-  multiple of its region's step. Of those multiples it's the nearest to one increment's rise, and
-  the higher of two that tie. With a step of 1, it's just one increment higher.
-- No bidder ends a round with more in a region than its bids ask for at the price there.
+- A price never falls. It reaches the clock price while demand exceeds supply. Otherwise it's the
+  highest price at which a block left, or the start price if none did.
+- A bidder that asks to give up a block is never kept in above the price that it named, in that
+  round. It may be kept in at that price or below, and then has to ask again in the next round.
+- After the first round, every clock price of an open auction is a multiple of its region's step,
+  and is above its start price. Of all such prices it's the nearest to one increment's rise, with
+  halfway rounding up. With a step of 1, it's just one increment higher.
 - The auction closes just when no region has excess demand. Each block is then sold once or unsold.
   Each bidder with a block is listed as a winner just once, and pays the final prices for the blocks
   that it holds. Nobody else is listed.
+
+**Proved of plans,** in a `Rehearsal`:
+
 - Plans are refused just when a bidder or a region is unknown, a region's values rise or a plan's
   total is too large. Otherwise each bidder gets the values and the budget that are under its name.
-- A bidder with a plan that no written round names never owes more than its budget, or more for a
-  block than its value, after any round and whatever its rivals do.
-- A plan's bids are never invalid, even after written rounds: if the written part of an open
-  auction's round is valid, the round is only refused if prices grow too high.
+- A bidder that only ever bids by its plan never owes more than its budget, or more for a block than
+  its value, whatever its rivals do. Naming it in a written round, even with an empty list, ends
+  that promise.
+- A plan's bids are never invalid, even after written rounds. So if the auction is open and the
+  written bids are valid, a round is only refused if prices grow too high.
 - When every bidder has a plan, playing on comes to an end. The auction is then closed, unless a
   round was refused because prices grew too high.
 
 **Only tested:**
 
+- That a `Rehearsal` passes every written bid to its auction unchanged, whether or not the bidder
+  has a plan, and returns that auction's report or refusal. The command always plays through a
+  `Rehearsal`, even without `--plans`.
 - That the draw is fair, and made afresh each round from the seed.
 - Which reason is given for refusing rules, a plan or a round.
 - Which blocks a plan chooses, the room that it leaves for next round's rise, and the prices of its
   reductions. The proofs above would also hold of a plan that never bid for anything.
 - That with no steps, or steps of 1, whole reports are as they were before there were steps.
-- That a bidder with a plan bids as written when it's named, which bids are marked as a plan's, and
-  each plan's worth and gain.
+- Which bids are marked as a plan's, and each plan's worth and gain.
 - All of the command: reading its files, the words and numbers that it prints, and its exit codes.
 - How long a round or an auction takes. That it finishes is proved, but not that it does so soon
   (see below).
 
 Random auctions, with and without plans and steps, are compared with a plain model, round by round
-and order by order.
+and bid by bid.
 
 **Checked at run time:** that no holding goes below zero, no sum overflows and no position is out of
 range. The checks on the rules, the plans and the bids are meant to refuse such input first. That's
