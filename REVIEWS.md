@@ -47,3 +47,47 @@ one block of 1 point that opens at 100, the increment is 10%, and the activity s
   happens to Aster in round 2 of the example.
 
 README.md is corrected on both in the next commit.
+
+## 2027-01-08, of ec74bcc (a second look at the same code)
+
+**No bug found.**
+
+### What was tried
+- The draw, which the review above took on trust. Over 12,000 seeds (small, negative, far apart and
+  near 2^63 - 1), and over 2,400 rounds of one auction, it favored no order of the bidders. It showed
+  no link between one round or seed and the next.
+- 3,000 auctions built from a known answer: with no budgets and points to spare, the highest values
+  in a region win, at the highest losing value. Every price and total worth agreed, with steps or
+  without.
+- 3,000 auctions of plans, played again with all or some of their bids copied from the report into a
+  file of bids, or with the plans in another order. The reports agreed, but for "(by plan)". Another
+  3,000, with no steps or steps of 1, matched a build from before there were steps, byte for byte.
+- The library from another project, with 500 seeds: playing copies, going on after a refused round,
+  and going on after `play_on`'s callback failed. None of that changed the rounds that followed.
+- The command line, files given in the wrong place, a byte order mark, CRLF, UTF-16, numbers such as
+  `1e3`, bids of the wrong shape, names repeated through escapes, and names that resemble the
+  report's own text. Each was read rightly or refused with its reason, except for item 6 below.
+- 80,000 tied bidders, 80,000 tied regions, 2,000 written rounds, and a ring of 1,600 bidders who
+  pass 10,000 blocks along one at a time. Each took under 2 s.
+
+### For the owner to decide
+The five items above are still open. These also break no written rule, and have the same defaults.
+
+6. **A second `--plans` silently replaces the first.** A and B have 1 point each. a.json has A's
+   plan, which values Coast at 200, and b.json has B's, at 150. With the bids `[{}]` and
+   `--plans a.json --plans b.json`, A never bids, B wins Coast for 100, and the exit code is 0. The
+   first file isn't even opened. Many commands work so, but someone who keeps a file for each bidder
+   gets no warning.
+7. **A plan only moves between regions if its budget covers both at once.** A and B have 1 point
+   each. A's plan values Coast at 200 and Hills at 190, with a budget of 200, and B's values Coast
+   at 300. A bids Coast up to 200 and wins nothing, while Hills goes unsold at 100. Without the
+   budget, A wins Hills for 100, and B pays 121 for Coast. So a budget of twice what A would have
+   spent costs it the block, and costs B 79.
+8. **A plan leaves room for a rise that may never come.** A is the only bidder, with 2 points and a
+   budget of 290. It values Coast at 300 and Hills at 200. Coast opens at 120 with a step of 100, so
+   A sets 200 aside for it, and doesn't bid for Hills. The auction closes in round 1 with Hills
+   unsold, though both would have cost 220. Without the step, A wins both.
+9. **Two bidders who ask to trade places both stay where they are.** A holds Coast and B holds
+   Hills, while a third region keeps the auction open. Each asks to switch to the other's region at
+   100, and both are held back, though the trade would leave nothing unsold. If that round closes
+   the auction, each pays for the block that it asked to leave.
