@@ -1434,3 +1434,21 @@ test "steps of 1 leave the examples' reports as they are" with scenarios {
       == CommandResult { stdout: planned_report.utf8_lossy() }
   })
 }
+
+test "a second --plans is refused, even if it names the same file" with scenarios {
+  with_example(() => {
+    write_file("rules", json.encode(rules_for([region("Coast", 1)], 1, 1)))
+    write_file("bids", "[\{}]")
+    write_file("aster", `{"Aster": {"values": {"Coast": [200]}}}`)
+    write_file("birch", `{"Birch": {"values": {"Coast": [150]}}}`)
+    command = each(
+      "rules bids --plans aster --plans birch",
+      "rules bids --plans aster --plans aster",
+      "--plans=aster rules --plans=birch",
+    )
+    expect run_command(command) == CommandResult {
+      exit_code: 2,
+      stderr: "clock-auction: --plans was given twice (see --help)\n",
+    }
+  })
+}
