@@ -114,8 +114,8 @@ A plan's bids end in "(by plan)". The last table has a row for each bidder with 
 of the rules. Worth is the value of the blocks that it won. Gain is worth less payment, and written
 bids can make it negative.
 
-**The plans** ([example](example/plans.json)) are under their bidders' names. Their numbers are
-positive and whole.
+**The plans** ([example](example/plans.json)) are under their bidders' names, all in one file. A
+second `--plans` is refused with exit code 2. A plan's numbers are positive and whole.
 
 | Field | Meaning |
 |-|-|

@@ -33,7 +33,7 @@ fn read_json<T: Json + Owned>(file: cli.File) -> T {
 
 fn run() {
   // The help is written here, so that losing it has the same exit code as losing a report.
-  options = cli.read<Options>("clock-auction", prints_help: false) catch e {
+  options = cli.read<Options>("clock-auction", reject_repeats: true, prints_help: false) catch e {
     if e.reason is not :help { fail e }
     for line in e.help { io.write_stdout("{line}\n") }
     return
