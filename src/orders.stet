@@ -191,6 +191,9 @@ internal fn process(edit book: Book, edit orders: List<Order>) {
   claim every order in orders { order.is_explained(book, book) }
   claim has_no_overtaking(orders)
 
+  // Nobody can stall a round with orders that wait: after its first turn, each one moves a block.
+  claim take_turn.calls.size <= orders.size + orders.sum(order => order.accepted)
+
   var queue = Queue.new(orders.size)
   while queue.pop(book) is some(next) {
     // A try either moves a block, or leaves one order fewer that's ready.
@@ -220,6 +223,7 @@ internal fn process(edit book: Book, edit orders: List<Order>) {
 
     invariant queue.order_count == orders.size and queue.is_current(book)
     invariant every at, order in orders { order.is_accounted_for(at, queue, book) }
+    invariant take_turn.calls.size <= queue.needs.size + orders.sum(order => order.accepted)
 
     take_turn(edit orders, next, edit book, edit queue)
   }
