@@ -27,6 +27,7 @@
 13. After the first round, every clock price that's offered in a region with a step is a multiple of
     that step.
 14. With no steps, or steps of 1, every report is just as it was before there were steps.
+15. Bids that wait can't stall a round: a bid is only tried again when it can move a block.
 
 ## Other rules
 - Both kinds of cap hold: a region's cap on the blocks that any one bidder holds there, and a

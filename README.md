@@ -236,6 +236,8 @@ below). The command is only tested.
   accepted as far as there's room.
 - Every round finishes, and by then no bid has room for one more block. Each bid that's held back
   names the limit that one more block would break.
+- A round has at most one turn for each bid and one for each block that it accepts, however many
+  bids wait.
 - Holdings change by just what the report accepts, which is at most what each bid asks. A switch
   removes and adds the same whole number of blocks.
 - A region that any block leaves, by a reduction or a switch, ends the round with demand at least
@@ -279,8 +281,8 @@ below). The command is only tested.
 - That with no steps, or steps of 1, whole reports are as they were before there were steps.
 - Which bids are marked as a plan's, and each plan's worth and gain.
 - All of the command: reading its files, the words and numbers that it prints, and its exit codes.
-- How long a round or an auction takes. That it finishes is proved, but not that it does so soon
-  (see below).
+- How long a round or an auction takes. The limit on a round's turns is proved, but not the time
+  that each takes (see below).
 
 Random auctions, with and without plans and steps, are compared with a plain model, round by round
 and bid by bid.
@@ -298,11 +300,8 @@ choose or hold: 1,000 blocks in each region take 40 s and 1 GB, from 156 MB of p
 just exceeds supply, few prices rise in each round, so even with one block in each region an auction
 can take 6,000 rounds, 10 s and 350 MB of report.
 
-Two kinds of round are slower than their size suggests, and both need thousands of bids to matter.
-
-- Bidders who trade places, by switches or by reductions and additions, may have to take turns a
-  block at a time. A bid moves at most 10,000 blocks, so that costs 1 or 2 ms for each bid. Two
-  bidders who trade 10,000 blocks in each of 2,000 pairs of regions take 5 s, from files of 1 MB.
-- Additions that wait for both their bidder's cap and its points are all tried again whenever those
-  come by turns. With 4,000 such additions among one bidder's 20,000 bids, that takes 8 s, and it
-  grows with the square. The limit on a region's supply doesn't bound this.
+Bids that wait cost little: a round in which 16,000 of one bidder's 40,000 bids wait for both its
+cap and its points takes under a second. But bidders who trade places, by switches or by reductions
+and additions, may have to take turns a block at a time. A bid moves at most 10,000 blocks, so that
+costs 1 or 2 ms for each bid. Two bidders who trade 10,000 blocks in each of 2,000 pairs of regions
+take 5 s, from files of 1 MB.

@@ -14,7 +14,7 @@ import ./book { Account, Book, held_in }
 import ./orders {
   Order, PriceRange, has_no_overtaking, has_room, is_sooner, is_stably_sorted, is_stopping_price,
   net_change, points_to_take, posted_prices, prices_are_fair, process, room_survives_sorting,
-  sort_by_price, switches_have_room,
+  sort_by_price, orders_have_room,
 }
 import ./rules {
   Count, Positive, Price, Region, Rules, RulesError, clock_above, clock_price, next_eligibility,
@@ -357,7 +357,7 @@ fn Auction.collect_orders(self, bids: RoundBids, draw: [Size]) -> List<Order> {
     every order in result { order.is_ready(@ranges) }
   }
 
-  claim if succeeds { switches_have_room(result, @book) }
+  claim if succeeds { orders_have_room(result, @book) }
 
   names = Set.of(@rules.bidders.map(bidder => bidder.name))
   for name, _ in bids {
@@ -373,7 +373,7 @@ fn Auction.collect_orders(self, bids: RoundBids, draw: [Size]) -> List<Order> {
     invariant identical(requests_in(orders, @rules.regions), @handed_in(bids, draw[..done]))
     invariant every earlier in draw[..done] { @has_valid_bids(bids, earlier) }
     invariant every order in orders { draw[..done].has(order.move.bidder) }
-    invariant switches_have_room(orders, @book)
+    invariant orders_have_room(orders, @book)
 
     name = @rules.bidders[bidder].name
     account = @book.accounts[bidder]

@@ -291,3 +291,33 @@ test "a bidder that ends with nothing isn't a winner" {
   _ = auction.play_both([reduce("north", 2, 104)], [])
   expect auction.outcome()?.winners == [Winner { bidder: 1, held: [2, 0], payment: 208 }]
 }
+
+// Ann's switches free points but none of her cap, and her reductions free the cap but few points.
+test "additions that lack the cap and points by turns are accepted once they have both" {
+  points = [("big", 10), ("mid", 2), ("old", 11), ("new", 1), ("east", 1), ("west", 1)]
+  var auction = Auction.new(Rules {
+    ..small_rules(),
+    regions: points.map(((name, its)) => Region {
+      name,
+      supply: 10,
+      points: its,
+      opening_price: 1000,
+    }),
+    bidders: [
+      Bidder { name: "ann", eligibility: 104, cap: 24 },
+      Bidder { name: "bo", eligibility: 130 },
+    ],
+  })
+
+  held = ["old", "east", "west"]
+  _ = auction.play_both(held.map(name => add(name, 8)), held.map(name => add(name, 10)))
+
+  var moves = List.filled(8, add("big", 1)) + List.filled(8, add("mid", 1))
+  for price in 1001..1025 by 3 {
+    moves.push(switch("old", "new", 1, price))
+    moves.push(reduce("east", 1, price + 1))
+    moves.push(reduce("west", 1, price + 2))
+  }
+
+  expect auction.play_both(moves, []).accounts[0].held == [8, 8, 0, 8, 0, 0]
+}

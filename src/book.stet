@@ -71,12 +71,10 @@ pub spec fn change_in(region: Int, move: Move, blocks: Int) -> Int {
 // What can stop a move.
 pub type Limit = supply | region_cap | bidder_cap | eligibility
 
-// What's left under a limit. Some moves use it up, and others give it back.
+// What a move may have to wait for. Some moves use it up, and others give it back.
 internal type Stock =
   | excess(region: Size)
-  | region_cap(bidder: Size, region: Size)
-  | bidder_cap(bidder: Size)
-  | points(bidder: Size)
+  | points(bidder: Size)  // Those that additions can take, which is none while its cap is full.
 
 // How much of a stock each block of a move uses up.
 internal data Need { stock: Stock, amount: Positive }
@@ -136,73 +134,49 @@ pub spec fn Move.points_taken(self, regions: [Region]) -> Int {
   max((regions.get(to)?.points else 0) - freed, 0)
 }
 
-// What a move needs to keep within one limit, or none if the limit doesn't apply to that move.
-fn Book.need(self, move: Move, limit: Limit) -> Need? {
-  account = @accounts[move.bidder]
-  match limit {
-    :supply => Need { stock: :excess(try move.from), amount: 1 }
-    :region_cap => Need { stock: :region_cap(move.bidder, try move.to), amount: 1 }
-    :bidder_cap => {
-      is_capped = move.from is none and account.cap is not none
-      if is_capped { Need { stock: :bidder_cap(move.bidder), amount: 1 } } else { none }
-    }
-    :eligibility => Need {
-      stock: :points(move.bidder),
-      amount: try Positive.of(move.extra_points(@regions)),
-    }
-  }
-}
-
 // How much of a stock is left.
 internal fn Book.spare(self, stock: Stock) -> Count {
   claim result == @spare_of(stock)
 
   match stock {
     :excess(region) => @excess(region)
-    :region_cap(bidder, region) => holding_limit(@regions[region]) - @accounts[bidder].held[region]
-    :bidder_cap(bidder) =>
-      (@accounts[bidder].cap else panic("the bidder has a cap")) - @accounts[bidder].blocks
-    :points(bidder) => @accounts[bidder].eligibility - @accounts[bidder].activity
+    :points(bidder) => {
+      account = @accounts[bidder]
+      if account.cap == account.blocks { 0 } else { account.eligibility - account.activity }
+    }
   }
 }
 
 internal spec fn Book.spare_of(self, stock: Stock) -> Int {
   match stock {
     :excess(at) => max((@demand.get(at) else 0) - (@regions.get(at)?.supply else 0), 0)
-    :region_cap(bidder, at) => {
-      account = @accounts.get(bidder) else return 0
-      region = @regions.get(at) else return 0
-      min(region.supply, region.cap else region.supply) - (account.held.get(at) else 0)
-    }
-    :bidder_cap(bidder) => {
-      account = @accounts.get(bidder) else return 0
-      cap = account.cap else return 0
-      cap - account.blocks
-    }
     :points(bidder) => {
       account = @accounts.get(bidder) else return 0
-      account.eligibility - account.activity
+      if is_under(account.blocks + 1, account.cap) {
+        account.eligibility - account.activity
+      } else {
+        0
+      }
     }
   }
 }
 
 internal spec fn Book.meets(self, need: Need) -> Bool { need.amount <= @spare_of(need.stock) }
 
-// Whether a move can only take a block while this need is met.
-internal spec fn Book.is_need_of(self, move: Move, need: Need) -> Bool {
+// All that a bid can have to wait for. The checks on bids leave room under the other limits.
+internal fn Move.need(self, regions: [Region]) -> Need {
+  claim @has_need(result, regions)
+
+  if @from is some(from) { return Need { stock: :excess(from), amount: 1 } }
+
+  to = @to else panic("a move leaves a region or enters one")
+  Need { stock: :points(@bidder), amount: regions[to].points }
+}
+
+internal spec fn Move.has_need(self, need: Need, regions: [Region]) -> Bool {
   match need.stock {
-    :excess(region) => move.from == region and need.amount == 1
-    :region_cap(bidder, region) => move.bidder == bidder and move.to == region and need.amount == 1
-    :bidder_cap(bidder) => move.bidder == bidder
-      and move.from is none
-      and need.amount == 1
-      and @accounts.get(bidder) is some(account)
-      and account.cap is not none
-    :points(bidder) => {
-      to = move.to else return false
-      freed = if move.from is some(from) { @regions.get(from)?.points else 0 } else { 0 }
-      move.bidder == bidder and need.amount == (@regions.get(to)?.points else 0) - freed
-    }
+    :excess(region) => @from == region and need.amount == 1
+    :points(bidder) => @bidder == bidder and @from is none and need.amount == @points_taken(regions)
   }
 }
 
@@ -210,24 +184,25 @@ internal spec fn Book.is_need_of(self, move: Move, need: Need) -> Bool {
 internal spec fn Move.touches(self, stock: Stock) -> Bool {
   match stock {
     :excess(region) => @from == region or @to == region
-    :region_cap(bidder, region) => @bidder == bidder and (@from == region or @to == region)
-    :bidder_cap(bidder) | :points(bidder) => @bidder == bidder
+    :points(bidder) => @bidder == bidder
   }
 }
 
 // How many blocks one limit lets a move take, or none if the limit doesn't apply to that move.
 fn Book.allowance(self, move: Move, limit: Limit) -> Count? {
-  need = try @need(move, limit)
-  @spare(need.stock) / need.amount
-}
-
-// What a move that can't take another block is short of.
-internal fn Book.shortage(self, move: Move) -> Need {
-  proved require not @allows(move, 1)
-  claim @is_need_of(move, result) and not @meets(result)
-
-  limit = @obstacle(move) else panic("the move has no room")
-  @need(move, limit) else panic("a limit only stops a move that it applies to")
+  account = @accounts[move.bidder]
+  match limit {
+    :supply => @excess(try move.from)
+    :region_cap => {
+      to = try move.to
+      holding_limit(@regions[to]) - account.held[to]
+    }
+    :bidder_cap => if move.from is none { (try account.cap) - account.blocks } else { none }
+    :eligibility => {
+      extra = try Positive.of(move.extra_points(@regions))
+      (account.eligibility - account.activity) / extra
+    }
+  }
 }
 
 // The limit that keeps a move from taking even one block, if there is one.

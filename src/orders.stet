@@ -4,7 +4,7 @@ pub module
 
 part proofs/orders
 
-import ./book { Account, Book, Limit, Move, change_in, is_under }
+import ./book { Account, Book, Limit, Move, Need, change_in, is_under }
 import ./queue { Queue }
 import ./rules { Count, Positive, Price, Region }
 
@@ -121,9 +121,9 @@ pub spec fn Order.leaves_none_unsold(self, book: Book) -> Bool {
 // It's a reduction or a switch, and some of its blocks haven't been let go.
 pub spec fn Order.is_kept_in(self) -> Bool { @move.from is not none and @accepted < @blocks }
 
-// Whether each switch would fit in its bidder's account, whichever other orders were accepted
-// first.
-pub spec fn switches_have_room(orders: [Order], book: Book) -> Bool {
+// Whether each switch would fit in its bidder's account, and each addition under its region's cap,
+// whichever other orders were accepted first.
+pub spec fn orders_have_room(orders: [Order], book: Book) -> Bool {
   opaque
   every order in orders {
     book.accounts.get(order.move.bidder) is some(account)
@@ -133,13 +133,13 @@ pub spec fn switches_have_room(orders: [Order], book: Book) -> Bool {
 
 // Orders that free blocks or points count for nothing here, since they may be held back.
 pub spec fn has_room(move: Move, orders: [Order], account: Account, regions: [Region]) -> Bool {
-  from = move.from else return true
   to = move.to else return true
   region = regions.get(to) else return false
   most = (account.held.get(to) else 0) + blocks_to_enter(orders, move.bidder, to)
+  if most > region.supply or not is_under(most, region.cap) { return false }
+
+  from = move.from else return true
   from < regions.size
-    and most <= region.supply
-    and is_under(most, region.cap)
     and if move.points_taken(regions) > 0 {
       account.activity + points_to_take(orders, move.bidder, regions) <= account.eligibility
     }
@@ -167,7 +167,7 @@ pub spec fn points_to_take(orders: [Order], bidder: Int, regions: [Region]) -> I
 // so an order that had to wait goes ahead of later ones as soon as there's room for it.
 internal fn process(edit book: Book, edit orders: List<Order>) {
   proved require every order in orders { order.accepted == 0 and order.obstacle is none }
-  proved require switches_have_room(orders, book)
+  proved require orders_have_room(orders, book)
   claim terminates
   claim book.has_terms_of(old book)
   claim orders.size == old orders.size
@@ -217,14 +217,16 @@ internal fn process(edit book: Book, edit orders: List<Order>) {
     }
 
     // Nothing but demand ever stops a switch, so no later order can slip past it.
-    invariant switches_have_room(orders, book)
+    invariant orders_have_room(orders, book)
     invariant has_no_overtaking(orders)
     invariant every order in orders { order.obstacle is none }
 
     invariant queue.order_count == orders.size and queue.is_current(book)
     invariant every at, order in orders { order.is_accounted_for(at, queue, book) }
-    invariant take_turn.calls.size <= queue.needs.size + orders.sum(order => order.accepted)
+    invariant take_turn.calls.size + blocks_left(orders)
+      <= queue.needs.size + blocks_left(old orders)
 
+    proof need_is_all(orders, next, book)
     take_turn(edit orders, next, edit book, edit queue)
   }
 
@@ -239,14 +241,16 @@ fn take_turn(edit orders: List<Order>, next: Size, edit book: Book, edit queue: 
   // No order goes ahead of an earlier one that has room.
   proved require next < orders.size and every earlier in orders[..next] { earlier.is_at_rest(book) }
   proved require queue.is_current(book) and next < queue.needs.size and queue.needs[next] is none
-  proved require switches_have_room(orders, book) and has_no_overtaking(orders)
-  claim switches_have_room(orders, book) and has_no_overtaking(orders)
+  proved require orders_have_room(orders, book) and has_no_overtaking(orders)
+  claim orders_have_room(orders, book) and has_no_overtaking(orders)
   claim orders[next].is_at_rest(book) and orders[next].is_accounted_for(next, queue, book)
   claim queue.is_current(book) and queue.order_count == old queue.order_count
   claim every other: Int { other == next or queue.treats_alike(other, old queue) }
   claim blocks_left(orders) < blocks_left(old orders)
     or (blocks_left(orders) == blocks_left(old orders)
       and queue.ready_count(book) == (old queue).ready_count(old book))
+  claim (old orders)[next].is_at_rest(old book) or blocks_left(orders) < blocks_left(old orders)
+  claim queue.needs.size == old queue.needs.size
 
   proof room_allows_each(orders, book)
   prove every earlier in orders[..next] {
@@ -261,10 +265,12 @@ fn take_turn(edit orders: List<Order>, next: Size, edit book: Book, edit queue: 
     queue.review_after(order.move, book)
   }
 
-  if order.accepted < order.blocks { queue.wait(next, book.shortage(order.move)) }
   proof if blocks > 0 {
     room_is_kept(old orders, old book, next, blocks, orders, book)
   }
+
+  proof need_is_all(orders, next, book)
+  if order.accepted < order.blocks { queue.wait(next, order.move.need(book.regions)) }
 }
 
 spec fn blocks_left(orders: [Order]) -> Int { orders.sum(order => order.blocks - order.accepted) }
@@ -274,11 +280,10 @@ spec fn Order.is_at_rest(self, book: Book) -> Bool {
   @accepted == @blocks or not book.allows(@move, 1)
 }
 
-// An unfinished order hasn't been tried yet, or else it's waiting for something that it needs.
+// Once an order has been tried, it waits for what it needs just as long as it's unfinished.
 spec fn Order.is_accounted_for(self, at: Int, queue: Queue, book: Book) -> Bool {
-  @accepted == @blocks
-    or queue.is_untried(at)
-    or (queue.need_of(at) is some(need) and book.is_need_of(@move, need))
+  need = queue.need_of(at) else return @accepted == @blocks or queue.is_untried(at)
+  @accepted < @blocks and @move.has_need(need, book.regions)
 }
 
 // An order is either accepted in full, or names the limit that one more block would break.

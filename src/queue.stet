@@ -37,6 +37,9 @@ pub fn Queue.pop(edit self, book: Book) -> Size? {
   }
 
   claim if result is some(next) { next < @needs.size and @needs[next] is none }
+  claim if result is some(next) { (old self).is_ready(next, book) }
+  claim @needs.size
+    == old @needs.size + if result is some(next) and (old self).is_untried(next) { 1 } else { 0 }
   claim every order: Int { result == order or @treats_alike(order, old self) }
 
   spec var passed = 0
@@ -88,15 +91,9 @@ pub fn Queue.review_after(edit self, move: Move, book: Book) {
     }
   }
 
-  @review(:bidder_cap(move.bidder), book)
   @review(:points(move.bidder), book)
-  if move.from is some(from) { @review_region(move.bidder, from, book) }
-  if move.to is some(to) { @review_region(move.bidder, to, book) }
-}
-
-fn Queue.review_region(edit self, bidder: Size, region: Size, book: Book) {
-  @review(:excess(region), book)
-  @review(:region_cap(bidder, region), book)
+  if move.from is some(from) { @review(:excess(from), book) }
+  if move.to is some(to) { @review(:excess(to), book) }
 }
 
 fn Queue.review(edit self, stock: Stock, book: Book) {

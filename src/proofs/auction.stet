@@ -26,13 +26,13 @@ proof fn is_drawn_once(draw: [Size], done: Int) {
 
 // One bidder's orders take nothing from another's account.
 proof fn bidders_keep_their_room(others: [Order], own: [Order], bidder: Size, book: Book) {
-  require bidder < book.accounts.size, switches_have_room(others, book)
+  require bidder < book.accounts.size, orders_have_room(others, book)
   require every order in others { order.move.bidder != bidder }
   require every order in own {
     order.move.bidder == bidder and has_room(order.move, own, book.accounts[bidder], book.regions)
   }
 
-  claim switches_have_room(others + own, book)
+  claim orders_have_room(others + own, book)
 
   prove every each: Int {
     points_to_take(others + own, each, book.regions)

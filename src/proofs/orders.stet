@@ -1,4 +1,4 @@
-// Why a switch that has room in its bidder's account as a round begins keeps it all round.
+// Why an order that has room in its bidder's account as a round begins keeps it all round.
 part of orders
 
 // Whatever an accepted block takes from an account, it no longer has to take.
@@ -10,7 +10,7 @@ proof fn room_is_kept(
   later_orders: [Order],
   later_book: Book,
 ) {
-  require 0 <= at < orders.size, blocks > 0, switches_have_room(orders, book)
+  require 0 <= at < orders.size, blocks > 0, orders_have_room(orders, book)
   require later_orders.size == orders.size,
     later_orders == orders.with_item_at(at, later_orders[at])
   require later_orders[at].is_same_bid(orders[at])
@@ -29,7 +29,7 @@ proof fn room_is_kept(
     }
   }
 
-  claim switches_have_room(later_orders, later_book)
+  claim orders_have_room(later_orders, later_book)
 
   prove every bidder: Int {
     points_to_take(later_orders, bidder, book.regions)
@@ -43,8 +43,21 @@ proof fn room_is_kept(
 }
 
 proof fn room_allows_each(orders: [Order], book: Book) {
-  require switches_have_room(orders, book)
+  require orders_have_room(orders, book)
   claim every order in orders { order.lacks_only_demand(book) }
+}
+
+// An unfinished order can move a block just when it has what it needs.
+proof fn need_is_all(orders: [Order], at: Int, book: Book) {
+  require orders_have_room(orders, book), 0 <= at < orders.size
+  claim every need: Need {
+    order = orders[at]
+    if order.accepted < order.blocks and order.move.has_need(need, book.regions) {
+      book.allows(order.move, 1) == book.meets(need)
+    }
+  }
+
+  room_allows_each(orders, book)
 }
 
 // If it's an unfinished switch, its bidder's caps and points allow one more block.
@@ -53,6 +66,6 @@ spec fn Order.lacks_only_demand(self, book: Book) -> Bool {
 }
 
 pub proof fn room_survives_sorting(orders: [Order], unsorted: [Order], book: Book) {
-  require is_permutation(orders, unsorted), switches_have_room(unsorted, book)
-  claim switches_have_room(orders, book)
+  require is_permutation(orders, unsorted), orders_have_room(unsorted, book)
+  claim orders_have_room(orders, book)
 }
