@@ -7,6 +7,7 @@ import ./helpers { add, reduce, switch }
 import ./orders { Order }
 import ./plans { Plan, Plans }
 import ./rehearsal { Rehearsal }
+import ./report { scores_text }
 import ./rules { Bidder, Positive, Region, Rules }
 
 // Regions go by name here. "" stands for none.
@@ -395,9 +396,41 @@ fn random_plan(edit rng: random.Rng, rules: Rules) -> Plan {
   Plan { values, budget: if rng.chance(0.6) { rng.between(1, 300) } else { none } }
 }
 
-// Some bidders only ever bid by their plans, and the others often bid at random instead. Returns
-// the requests of the plans that have a budget.
-fn compare_plans(seed: Int) -> List<Request> {
+// Gives each bidder with a plan one more block of each region in turn, with its points as they were
+// at the opening. Each row has single spaces between its cells.
+fn Model.wanted_rows(self, plans: Plans) -> List<Text> {
+  opening = Model.new(@rules)
+  var rows = List<Text>()
+  for at, bidder in @rules.bidders {
+    plan = plans.get(bidder.name) else continue
+    for region in @rules.regions {
+      var more = copy @held[at]
+      more[region.name] += 1
+      value = worth_of(plan, region.name, more[region.name])
+      if demand(@held, region.name) < region.supply
+          and value >= @price[region.name]
+          and opening.may_hold(at, more)
+          and is_in_budget(plan, more.map((name, blocks) => blocks * @price[name]).sum()) {
+        rows.push("{bidder.name} {region.name} {value} {@price[region.name]}")
+      }
+    }
+  }
+
+  rows
+}
+
+fn printed_wanted_rows(rehearsal: Rehearsal) -> List<Text> {
+  text = scores_text(rehearsal)
+  (_, some(rows)) = text.cut_text("Wanted but unsold  Value  Price\n") else return []
+  expect not rows.is_empty()
+  rows.lines().map(row => row.words().list().join(" "))
+}
+
+// The requests of the plans that have a budget, and the rows of blocks that are wanted but unsold.
+data Comparison { requests: List<Request>, wanted: List<Text> }
+
+// Some bidders only ever bid by their plans, and the others often bid at random instead.
+fn compare_plans(seed: Int) -> Comparison {
   var rng = random.new(seed), plans = Plans(), faithful = Set<Text>()
   rules = random_rules(edit rng)
   for bidder in rules.bidders {
@@ -434,7 +467,9 @@ fn compare_plans(seed: Int) -> List<Request> {
     }
   }
 
-  requests
+  wanted: List<Text> = if rehearsal.auction.is_closed { model.wanted_rows(plans) } else { [] }
+  expect printed_wanted_rows(rehearsal) == wanted
+  Comparison { requests, wanted }
 }
 
 test "plans bid as they do in the model, within their budgets and values" (seed: Int) {
@@ -442,8 +477,13 @@ test "plans bid as they do in the model, within their budgets and values" (seed:
 }
 
 test "the random plans' reductions and additions are often held back" {
-  requests = List.filled_by(1500, seed => compare_plans(seed)).flat_map(each => each)
+  requests = List.filled_by(1500, seed => compare_plans(seed)).flat_map(each => each.requests)
   expect requests.count(it => it.obstacle == :supply) >= 100
   expect requests.count(it => it.obstacle == :eligibility) >= 10
   expect requests.count(it => it.from != "" and it.blocks > 1) >= 50
+}
+
+test "the random plans often want one unsold block, several, or none" {
+  sizes = List.filled_by(1500, seed => min(compare_plans(seed).wanted.size, 2))
+  expect [0, 1, 2].all(size => sizes.count(it => it == size) >= 50)
 }
