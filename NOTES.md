@@ -26,8 +26,11 @@
     too high.
 13. After the first round, every clock price that's offered in a region with a step is a multiple of
     that step.
-14. With no steps, or steps of 1, every report is just as it was before there were steps.
+14. With no steps, or steps of 1, every report is just as it was before there were steps, apart from
+    the table of blocks that are wanted but unsold.
 15. Bids that wait can't stall a round: a bid is only tried again when it can move a block.
+16. The table of blocks that are wanted but unsold lists just the bidders and regions that meet its
+    rule, which README.md gives.
 
 ## Other rules
 - Both kinds of cap hold: a region's cap on the blocks that any one bidder holds there, and a

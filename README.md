@@ -114,6 +114,23 @@ A plan's bids end in "(by plan)". The last table has a row for each bidder with 
 of the rules. Worth is the value of the blocks that it won. Gain is worth less payment, and written
 bids can make it negative.
 
+**A block may go unsold though a plan wanted it,** so that needn't mean that it opened too high. A
+closed auction's report then ends with one more table:
+
+    Bidder  Wanted but unsold  Value  Price
+    Aster   Hills                190    100
+
+A bidder with a plan, even one that bid by hand, gets a row for each region with an unsold block
+where one more block, added to all that it won:
+
+- is worth at least the region's final price,
+- fits both caps, and the eligibility that the rules gave it at the opening,
+- and keeps its payment within its budget, if it has one.
+
+Value is that next block's, and Price is the final price. Each row is judged alone, so two rows may
+be about the same block, or ask for more than one budget covers. Rows go by the rules' order of
+bidders, and then of regions.
+
 **The plans** ([example](example/plans.json)) are under their bidders' names, all in one file. A
 second `--plans` is refused with exit code 2. A plan's numbers are positive and whole.
 
@@ -186,7 +203,8 @@ fn main() {
 ```
 
 For plans, use a `Rehearsal` ([src/rehearsal.stet](src/rehearsal.stet)), which holds an auction. Its
-`play` takes a written round, and `play_on` or `play_on_quietly` plays the rounds after those.
+`play` takes a written round, and `play_on` or `play_on_quietly` plays the rounds after those. At
+the close, `scores` and `wanted_but_unsold` give the rows of the report's last two tables.
 
 ```stet
 import radio/auction/plans { Plan, Plans }
@@ -268,6 +286,8 @@ below). The command is only tested.
   written bids are valid, a round is only refused if prices grow too high.
 - When every bidder has a plan, playing on comes to an end. The auction is then closed, unless a
   round was refused because prices grew too high.
+- At the close, `wanted_but_unsold` lists just the bidders and regions that meet the rule above,
+  once each and in order, with the next block's value and the final price. Until then it's none.
 
 **Only tested:**
 
@@ -278,7 +298,8 @@ below). The command is only tested.
 - Which reason is given for refusing rules, a plan or a round.
 - Which blocks a plan chooses, the room that it leaves for next round's rise, and the prices of its
   reductions. The proofs above would also hold of a plan that never bid for anything.
-- That with no steps, or steps of 1, whole reports are as they were before there were steps.
+- That with no steps, or steps of 1, whole reports are as they were before there were steps, apart
+  from the table of blocks that are wanted but unsold.
 - Which bids are marked as a plan's, and each plan's worth and gain.
 - All of the command: reading its files, the words and numbers that it prints, and its exit codes.
 - How long a round or an auction takes. The limit on a round's turns is proved, but not the time

@@ -478,7 +478,7 @@ pub fn Auction.outcome(self) -> Outcome? {
   Outcome { winners, prices, unsold }
 }
 
-fn cost(held: [Count], prices: [Price]) -> Count {
+internal fn cost(held: [Count], prices: [Price]) -> Count {
   claim result == value_of(held, prices)
 
   var total: Count = 0

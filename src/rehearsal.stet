@@ -3,12 +3,13 @@ pub module
 
 part proofs/rehearsal
 
-import ./auction { Auction, RoundBids, RoundError, RoundReport }
+import ./auction { Auction, RoundBids, RoundError, RoundReport, cost, value_of }
 import ./bids { change_asked }
+import ./book { held_in, holding_limit, is_under, points_of }
 import ./orders { PriceRange }
 import ./planner { could_follow, is_safe_for, net_asked, plan_bids }
 import ./plans { CheckedPlan, PlanError, Plans, are_plans_for, are_valid_plans, check_plans }
-import ./rules { Count, Price, Rules, RulesError }
+import ./rules { Count, Price, Region, Rules, RulesError }
 
 pub type Rehearsal {
   pub readonly auction: Auction,
@@ -157,4 +158,108 @@ pub fn Rehearsal.scores(self) -> List<Score>? {
   }
 
   scores
+}
+
+// A block that went unsold, though a bidder's plan wanted it. The value is that of one more block
+// than the bidder won there, and the price is the final one.
+pub data WantedBlock { bidder: Size, region: Size, value: Count, price: Price }
+
+// The unsold blocks that each bidder with a plan could have added to all that it won, or none while
+// the auction is open. Each is judged alone.
+pub fn Rehearsal.wanted_but_unsold(self) -> List<WantedBlock>? {
+  claim (result is not none) == @auction.is_closed
+
+  // It has a row for just the bidders and regions that meet the rule, in the order of the rules.
+  claim if result is some(rows) { places_in(rows) == @wanted_places(@plans.size) }
+  claim if result is some(rows) {
+    every row in rows { @has_figures_of(row) }
+  }
+
+  outcome = try @auction.outcome()
+  var rows = List<WantedBlock>()
+  for bidder, account in @auction.book.accounts {
+    invariant places_in(rows) == @wanted_places(bidder)
+    invariant every row in rows { @has_figures_of(row) }
+
+    payment = cost(account.held, outcome.prices)
+    for region in 0..outcome.prices.size {
+      invariant places_in(rows) == @wanted_places(bidder) + @places_wanted_by(bidder, region)
+      invariant every row in rows { @has_figures_of(row) }
+
+      if @wanted_block(bidder, region, payment) is some(row) { rows.push(row) }
+    }
+  }
+
+  rows
+}
+
+fn Rehearsal.wanted_block(self, bidder: Size, at: Size, payment: Count) -> WantedBlock? {
+  proved require bidder < @plans.size and at < @auction.ranges.size
+  proved require payment
+    == value_of(@auction.book.accounts[bidder].held, @auction.ranges.map(range => range.start))
+  claim (result is not none) == @wants_unsold(bidder, at)
+  claim if result is some(row) {
+    row.bidder == bidder and row.region == at and @has_figures_of(row)
+  }
+
+  plan = try @plans[bidder]
+  account = @auction.book.accounts[bidder]
+  region = @auction.rules.regions[at]
+  price = @auction.ranges[at].start
+  nth = account.held[at] + 1
+  value = plan.value(at, nth)
+  proof one_more_adds_up(
+    account.held,
+    at,
+    @auction.rules.regions,
+    @auction.ranges.map(range => range.start),
+  )
+  is_wanted = @auction.book.demand[at] < region.supply
+    and value >= price
+    and nth <= holding_limit(region)
+    and account.cap != account.blocks
+    and region.points <= @auction.rules.bidders[bidder].eligibility - account.activity
+    and plan.can_afford(i128(payment) + price)
+  if is_wanted { WantedBlock { bidder, region: at, value, price } } else { none }
+}
+
+// Whether a region has an unsold block that's worth its price to a bidder with a plan, and with
+// which all its blocks would fit its caps, its opening eligibility and its budget.
+pub spec fn Rehearsal.wants_unsold(self, bidder: Int, at: Int) -> Bool {
+  opaque
+  terms = @auction.rules.bidders.get(bidder) else return false
+  plan = @plans[bidder] else return false
+  region = @auction.rules.regions.get(at) else return false
+  held = @auction.book.accounts[bidder].held
+  more = held.with_item_at(at, held[at] + 1)
+  prices = @auction.ranges.map(range => range.start)
+  held_in(@auction.book.accounts, at) < region.supply
+    and next_value(plan, at, held[at]) >= prices[at]
+    and is_under(more[at], region.cap)
+    and is_under(more.sum(), terms.cap)
+    and points_of(more, @auction.rules.regions) <= terms.eligibility
+    and is_under(value_of(more, prices), plan.budget)
+}
+
+spec fn next_value(plan: CheckedPlan, region: Int, held: Int) -> Int {
+  listed = plan.values.get(region) else return 0
+  listed.get(held) else 0
+}
+
+spec fn Rehearsal.has_figures_of(self, row: WantedBlock) -> Bool {
+  account = @auction.book.accounts.get(row.bidder) else return false
+  plan = @plans[row.bidder] else return false
+  row.price == @auction.ranges.get(row.region)?.start
+    and row.value == next_value(plan, row.region, account.held.get(row.region) else 0)
+}
+
+spec fn places_in(rows: [WantedBlock]) -> [(Int, Int)] { rows.map(row => (row.bidder, row.region)) }
+
+// Each of the first `count` bidders, paired with each region where it wants an unsold block.
+spec fn Rehearsal.wanted_places(self, count: Int) -> [(Int, Int)] {
+  range_list(0, count).flat_map(bidder => @places_wanted_by(bidder, @auction.ranges.size))
+}
+
+spec fn Rehearsal.places_wanted_by(self, bidder: Int, region_count: Int) -> [(Int, Int)] {
+  range_list(0, region_count).filter(at => @wants_unsold(bidder, at)).map(at => (bidder, at))
 }

@@ -87,3 +87,14 @@ test "play stops at a round whose prices grow too high" {
   expect rehearsal.prices_played_on() fails RoundError.prices_too_high
   expect rehearsal.auction.rounds_played > 400 and not rehearsal.auction.is_closed
 }
+
+test "the blocks that are wanted but unsold are only known at the close" {
+  var rehearsal = Rehearsal.new(rules_for(), two_plans())
+  expect rehearsal.wanted_but_unsold() is none
+
+  _ = rehearsal.play(Map.of_pairs([("ann", [add("north", 1)]), ("bo", [])]))
+  expect rehearsal.wanted_but_unsold() == [
+    WantedBlock { bidder: 0, region: 0, value: 125, price: 100 },
+    WantedBlock { bidder: 1, region: 0, value: 150, price: 100 },
+  ]
+}

@@ -83,7 +83,8 @@ fn outcome_text(rules: Rules, outcome: Outcome) -> Text {
   winners + totals
 }
 
-// A blank line and a table of how the plans did, or nothing if there are none or it's still open.
+// The tables of how the plans did, each after a blank line, or nothing if there are no plans or the
+// auction is still open.
 pub fn scores_text(rehearsal: Rehearsal) -> Text {
   scores = rehearsal.scores() else return ""
   if scores.is_empty() { return "" }
@@ -94,7 +95,25 @@ pub fn scores_text(rehearsal: Rehearsal) -> Text {
     lines.push([name, score.worth.with_commas(), score.gain.with_commas()])
   }
 
-  "\n" + unicode.format_table(lines, [:left, :right, :right])
+  "\n" + unicode.format_table(lines, [:left, :right, :right]) + wanted_text(rehearsal)
+}
+
+fn wanted_text(rehearsal: Rehearsal) -> Text {
+  rows = rehearsal.wanted_but_unsold() else return ""
+  if rows.is_empty() { return "" }
+
+  rules = rehearsal.auction.rules
+  var lines: List<List<Text>> = [["Bidder", "Wanted but unsold", "Value", "Price"]]
+  for row in rows {
+    lines.push([
+      rules.bidders[row.bidder].name,
+      rules.regions[row.region].name,
+      row.value.with_commas(),
+      row.price.with_commas(),
+    ])
+  }
+
+  "\n" + unicode.format_table(lines, [:left, :left, :right, :right])
 }
 
 // A table and a blank line, or nothing if it has no rows.

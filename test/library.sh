@@ -23,7 +23,7 @@ import radio/auction/bids { Addition, Bid, BidError, Reduction, Switch }
 import radio/auction/book { Account, Book, Limit, Move }
 import radio/auction/orders { Order, PriceRange }
 import radio/auction/plans { CheckedPlan, Plan, PlanError, PlanProblem, Plans }
-import radio/auction/rehearsal { PlayedRound, Rehearsal, Score }
+import radio/auction/rehearsal { PlayedRound, Rehearsal, Score, WantedBlock }
 import radio/auction/rules { Bidder, Count, Name, Percent, Positive, Price, Region, Rules, RulesError }
 END
 stet check src/names.stet

@@ -41,7 +41,7 @@ started = time.monotonic()
 command = [os.environ["PROGRAM"], "rules.json", "--plans", "plans.json"]
 output = subprocess.run(command, check=True, stdout=subprocess.PIPE, text=True, timeout=120).stdout
 rounds, ending = output.split("Closed after ")
-length, winners, _, scores = ending.split("\n\n")
+length, winners, _, scores, *wanted = ending.split("\n\n")
 print(f"{length} of {bidder_count} plans took {time.monotonic() - started:.1f} s")
 
 
@@ -52,6 +52,7 @@ def number(text):
 last_round = rounds.rsplit("\nRegion ", 1)[1].split("\n\n")[0]
 prices = {row.split()[0]: number(row.split()[3]) for row in last_round.splitlines()[1:]}
 expected = {name: (0, 0) for name in plans}
+won = {name: dict.fromkeys(prices, 0) for name in plans}
 for row in winners.splitlines()[1:]:
     name, payment, blocks = row.split(None, 2)
     plan, worth = plans[name], 0
@@ -59,9 +60,25 @@ for row in winners.splitlines()[1:]:
         values = plan["values"][region][:int(count)]
         assert prices[region] <= min(values), (name, region)
         worth += sum(values)
+        won[name][region] = int(count)
     assert "budget" not in plan or number(payment) <= plan["budget"], name
     expected[name] = (worth, worth - number(payment))
 
 found = [row.split() for row in scores.splitlines()[1:]]
 assert [(name, (number(worth), number(gain))) for name, worth, gain in found] == list(expected.items())
 assert any(worth > 0 and "budget" in plans[name] for name, (worth, _) in expected.items())
+
+unsold = [it for it in regions if sum(held[it["name"]] for held in won.values()) < supply]
+rows = []
+for bidder in bidders:
+    plan, held = plans[bidder["name"]], won[bidder["name"]]
+    spare = bidder["eligibility"] - sum(held[it["name"]] * it["points"] for it in regions)
+    payment = sum(count * prices[name] for name, count in held.items())
+    for region in unsold:
+        name = region["name"]
+        value, price = plan["values"][name][held[name]], prices[name]
+        is_in_budget = "budget" not in plan or payment + price <= plan["budget"]
+        if value >= price and region["points"] <= spare and is_in_budget:
+            rows.append([bidder["name"], name, f"{value:,}", f"{price:,}"])
+assert [row.split() for table in wanted for row in table.splitlines()[1:]] == rows
+print(f"{len(rows)} blocks were wanted but unsold")

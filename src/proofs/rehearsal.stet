@@ -52,3 +52,12 @@ proof fn stays_covered(
     before.ranges,
   )
 }
+
+proof fn one_more_adds_up(held: [Count], at: Int, regions: [Region], prices: [Price]) {
+  spec more = held.with_item_at(at, held[at] + 1)
+
+  require held.size == regions.size == prices.size, 0 <= at < held.size, held[at] < Int.max_value()
+
+  claim points_of(more, regions) == points_of(held, regions) + regions[at].points
+  claim value_of(more, prices) == value_of(held, prices) + prices[at]
+}
