@@ -1,11 +1,7 @@
 # Notes
 
 ## Open questions
-- What should the clock price be if the nearest multiple of a region's step isn't above its start
-  price? With a 10% increment and a step of 100, 120 gives 132 and so 100, and 100 stays at 100 for
-  ever. That would break rules 5 and 12, so there, and only there, we take the first multiple above
-  the start price: 200 in both cases. That can be far more than one increment. A plan leaves room
-  for that same price.
+None.
 
 ## Rules that must always hold
 1. A withdrawal never leaves a wanted block unsold: a reduction or a switch is accepted only as far

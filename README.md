@@ -47,8 +47,9 @@ if it's left out. The library's `Region` has the same field.
 The start price is raised by one increment, up to a whole unit, and then rounded to the nearest
 multiple of the step. Halfway rounds up. With a 10% increment, 1,230 gives 1,353 and so 1,350. A
 clock price has to be a rise, so if that multiple isn't above the start price, the first one that is
-takes its place: with a step of 500, 1,000 gives 1,500. The opening price isn't rounded. A bid may
-name any whole price in the round's range, and a region's price may stop there.
+takes its place: with a step of 500, 1,000 gives 1,500. That can be far more than one increment. The
+opening price isn't rounded. A bid may name any whole price in the round's range, and a region's
+price may stop there.
 
 **The bids** ([example](example/bids.json)) are a list of rounds. A round has a list of changes under
 each bidder's name. An empty list keeps the bidder's demand, at up to the clock prices. A bidder
@@ -59,6 +60,9 @@ that's left out, and has no plan, asks to drop everything at the start prices.
 | `add` | `region`, `blocks` | Ask for more, at up to the clock price |
 | `reduce` | `region`, `blocks`, `price` | Give blocks up once their price reaches `price` |
 | `switch` | `from`, `to`, `blocks`, `price` | Move blocks once the price in `from` reaches `price` |
+
+**A reduction or a switch that's held back lapses** at the end of its round. So an empty list in the
+next round agrees to the rise, and a bidder that still wants to leave has to ask again.
 
 **A switch's price is a firm limit,** as a reduction's is, so a bidder may only ask for a switch that
 it already has the points for. A switch is *upward* if a block takes more points in `to` than in
@@ -166,6 +170,14 @@ choice and reduction below may raise it, and nothing lowers it.
    reductions at one price form one bid.
 
 A plan never switches. Its bids are processed just as if they were written.
+
+**A plan has limits:**
+
+- Any written list, even an empty one, can take a bidder past its plan's budget.
+- A plan only moves between regions if its budget covers both at once, since it may be kept in the
+  one that it leaves. It can also lose points by moving, if only part of the move is accepted.
+- A coarse step can keep a plan from a block that it could have afforded. The plan goes by the
+  rounded clock price and leaves room for the next rounded rise, though neither may ever be charged.
 
 ## The library
 

@@ -1623,3 +1623,42 @@ test "a wanted block fits both caps and the opening eligibility, after written b
       """)
   })
 }
+
+test "an empty list takes a bidder past its plan's budget" with scenarios {
+  plans = """
+    \{
+      "Aster": \{"values": \{"Coast": [100]}, "budget": 100},
+      "Birch": \{"values": \{"Coast": [108]}}
+    }
+    """
+  with_example(() => {
+    rules = rules_for([region("Coast", 1)], 1, 1)
+    played = run_plans(rules, plans, [RoundBids(), Map.of_pairs([("Aster", [])])])
+    expect played.exit_code == 0 and played.stdout.ends_with("""
+      Round 2
+
+      Bidder  Bid                                   Accepted  Held back by
+      Birch   reduce 1 from Coast at 108 (by plan)         1
+
+      Region  Supply  Demand  Price
+      Coast        1       1    108
+
+      Bidder  Activity  Eligibility  Accepted demand
+      Aster          1            1  1 in Coast
+      Birch          0            0  none
+
+      Closed after 2 rounds
+
+      Winner  Pays  Blocks
+      Aster    108  1 in Coast
+
+      Revenue  108
+      Unsold   none
+
+      Bidder  Worth  Gain
+      Aster     100    -8
+      Birch       0     0
+
+      """)
+  })
+}
