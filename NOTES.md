@@ -27,6 +27,8 @@ None.
 15. Bids that wait can't stall a round: a bid is only tried again when it can move a block.
 16. The table of blocks that are wanted but unsold lists just the bidders and regions that meet its
     rule, which README.md gives.
+17. Every written bid reaches the auction unchanged, whether or not its bidder has a plan, and each
+    round that's reported is the one that the auction played.
 
 ## Other rules
 - Both kinds of cap hold: a region's cap on the blocks that any one bidder holds there, and a

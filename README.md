@@ -287,6 +287,13 @@ below). The command is only tested.
   Each bidder with a block is listed as a winner just once, and pays the final prices for the blocks
   that it holds. Nobody else is listed.
 
+**Proved of a `Rehearsal`,** so that all of that holds of its rounds too:
+
+- Every written bid reaches its auction unchanged, whether or not the bidder has a plan. The only
+  other bids are those of bidders that have a plan and were left out, and just those are marked as
+  planned.
+- `play` plays just one round of its auction, keeps it, and returns that round's report or refusal.
+
 **Proved of plans,** in a `Rehearsal`:
 
 - Plans are refused just when a bidder or a region is unknown, a region's values rise or a plan's
@@ -303,16 +310,13 @@ below). The command is only tested.
 
 **Only tested:**
 
-- That a `Rehearsal` passes every written bid to its auction unchanged, whether or not the bidder
-  has a plan, and returns that auction's report or refusal. The command always plays through a
-  `Rehearsal`, even without `--plans`.
 - That the draw is fair, and made afresh each round from the seed.
 - Which reason is given for refusing rules, a plan or a round.
 - Which blocks a plan chooses, the room that it leaves for next round's rise, and the prices of its
   reductions. The proofs above would also hold of a plan that never bid for anything.
 - That with no steps, or steps of 1, whole reports are as they were before there were steps, apart
   from the table of blocks that are wanted but unsold.
-- Which bids are marked as a plan's, and each plan's worth and gain.
+- Each plan's worth and gain.
 - All of the command: reading its files, the words and numbers that it prints, and its exit codes.
 - How long a round or an auction takes. The limit on a round's turns is proved, but not the time
   that each takes (see below).

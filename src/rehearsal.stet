@@ -56,6 +56,22 @@ pub fn Rehearsal.play(edit self, written: RoundBids) -> PlayedRound fails RoundE
   claim @plans == old @plans and @auction.rules == old @auction.rules
   claim if succeeds { @named == old @named + written.keys() }
 
+  // The auction plays one round, with every written bid unchanged and no others but the plans'.
+  claim Auction.play.calls.size == 1
+  claim before Auction.play(auction, bids) {
+    identical(auction, old @auction) and (old self).keeps_written(written, bids)
+  }
+
+  // That's the round that's kept and reported, or else its refusal is passed on.
+  claim every Auction.play(auction, _) returned report {
+    succeeds and identical(@auction, auction) and identical(result.report, report)
+  }
+
+  claim every Auction.play(_, _) failed problem { fails problem }
+  claim if succeeds {
+    (old self).marks_planned(written, result.by_plan, @plans.size)
+  }
+
   // A plan's bids are never invalid, so only the written ones or the prices can get a round
   // refused.
   claim if not old @auction.is_closed and (old @auction).is_valid_round(written) {
@@ -79,16 +95,41 @@ pub fn Rehearsal.play(edit self, written: RoundBids) -> PlayedRound fails RoundE
   PlayedRound { report, by_plan }
 }
 
+// Whether a bidder's plan bids for it in this round.
+spec fn Rehearsal.is_left_to_plan(self, bidder: Int, written: RoundBids) -> Bool {
+  terms = @auction.rules.bidders.get(bidder) else return false
+  @plans[bidder] is not none and not written.has(terms.name)
+}
+
+// Whether each name has just the list that was written under it, or no list if none was, unless
+// it's that of a bidder that's left to its plan.
+spec fn Rehearsal.keeps_written(self, written: RoundBids, bids: RoundBids) -> Bool {
+  every name: Text {
+    bids.get(name) == written.get(name) or any at, bidder in @auction.rules.bidders {
+      bidder.name == name and @is_left_to_plan(at, written)
+    }
+  }
+}
+
+// Whether just those of the first `count` bidders that are left to their plans are marked.
+spec fn Rehearsal.marks_planned(self, written: RoundBids, by_plan: Set<Size>, count: Int) -> Bool {
+  every at: Size {
+    by_plan.has(at) == (at < count and @is_left_to_plan(at, written))
+  }
+}
+
 // All of a round's bids, and the bidders whose plans made theirs.
 fn Rehearsal.add_planned_bids(self, written: RoundBids) -> (RoundBids, Set<Size>) {
   claim terminates
   claim if @auction.is_valid_round(written) { @auction.is_valid_round(result.0) }
   claim every at in 0..@plans.size { @bids_safely(at, written, result.0) }
+  claim @keeps_written(written, result.0) and @marks_planned(written, result.1, @plans.size)
 
   var bids = written, by_plan = Set<Size>()
   for at, bidder in @auction.rules.bidders {
     invariant every done in 0..at { @bids_safely(done, written, bids) }
     invariant if @auction.is_valid_round(written) { @auction.is_valid_round(bids) }
+    invariant @keeps_written(written, bids) and @marks_planned(written, by_plan, at)
 
     if @plans[at] is some(plan) and not written.has(bidder.name) {
       account = @auction.book.accounts[at]
