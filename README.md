@@ -247,8 +247,7 @@ fn main() {
 
 ## What's proved, and what's tested
 
-The proofs are about the library, and hold for every call that a run-time check doesn't stop (see
-below). The command is only tested.
+The proofs hold for every call that a run-time check doesn't stop (see below).
 
 **Proved of an `Auction`,** for the bids that it's given:
 
@@ -308,6 +307,13 @@ below). The command is only tested.
 - At the close, `wanted_but_unsold` lists just the bidders and regions that meet the rule above,
   once each and in order, with the next block's value and the final price. Until then it's none.
 
+**Proved of the command:**
+
+- It plays the rounds that it decodes from the file of bids, unchanged and in order, through a
+  `Rehearsal`. Any later round has no written bids. It only succeeds if every round was played.
+- It prints each round once, from the report that the auction returned, before it plays the next.
+  The winners, or the next prices, come from the auction that played those rounds.
+
 **Only tested:**
 
 - That the draw is fair, and made afresh each round from the seed.
@@ -317,7 +323,8 @@ below). The command is only tested.
 - That with no steps, or steps of 1, whole reports are as they were before there were steps, apart
   from the table of blocks that are wanted but unsold.
 - Each plan's worth and gain.
-- All of the command: reading its files, the words and numbers that it prints, and its exit codes.
+- The rest of the command: reading its command line and JSON, passing on the rules and plans, the
+  words and numbers that it prints, and its exit codes.
 - How long a round or an auction takes. The limit on a round's turns is proved, but not the time
   that each takes (see below).
 
