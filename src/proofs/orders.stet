@@ -56,8 +56,6 @@ proof fn need_is_all(orders: [Order], at: Int, book: Book) {
       book.allows(order.move, 1) == book.meets(need)
     }
   }
-
-  room_allows_each(orders, book)
 }
 
 // If it's an unfinished switch, its bidder's caps and points allow one more block.
