@@ -114,9 +114,9 @@ That prints [example/planned_report.txt](example/planned_report.txt), which ends
     Birch   3,180   330
     Cedar   1,950   300
 
-A plan's bids end in "(by plan)". The last table has a row for each bidder with a plan, in the order
-of the rules. Worth is the value of the blocks that it won. Gain is worth less payment, and written
-bids can make it negative.
+A plan's bids end in "(by plan)". The table of worth and gain has a row for each bidder with a plan,
+in the order of the rules. Worth is the value of the blocks that it won. Gain is worth less payment,
+and written bids can make it negative.
 
 **A block may go unsold though a plan wanted it,** so that needn't mean that it opened too high. A
 closed auction's report then ends with one more table:
@@ -216,7 +216,7 @@ fn main() {
 
 For plans, use a `Rehearsal` ([src/rehearsal.stet](src/rehearsal.stet)), which holds an auction. Its
 `play` takes a written round, and `play_on` or `play_on_quietly` plays the rounds after those. At
-the close, `scores` and `wanted_but_unsold` give the rows of the report's last two tables.
+the close, `scores` and `wanted_but_unsold` give the rows of the report's two tables on plans.
 
 ```stet
 import radio/auction/plans { Plan, Plans }
