@@ -253,8 +253,7 @@ The proofs hold for every call that a run-time check doesn't stop (see below).
 
 - An auction opens with nothing held, at the rules' prices and eligibility. Rules are refused just
   when a region has more than 10,000 blocks, a name repeats or a total is too large.
-- A round with invalid bids, as NOTES.md and the rule on upward switches define them, is refused. A
-  refused round changes nothing.
+- A round with invalid bids, as NOTES.md defines them, is refused. A refused round changes nothing.
 - A valid round of an open auction is only refused if *prices grow too high*: one more rise after
   this round's clock prices would take the value of all blocks above 2^63 - 1.
 - A round's report lists each bid that was handed in, once and unchanged. The only bids that it adds
