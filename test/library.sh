@@ -27,3 +27,23 @@ import radio/auction/rehearsal { PlayedRound, Rehearsal, Score, WantedBlock }
 import radio/auction/rules { Bidder, Count, Name, Percent, Positive, Price, Region, Rules, RulesError }
 END
 stet check src/names.stet
+
+# These are public too, for a user's own claims.
+cat > src/names.stet <<'END'
+import radio/auction { value_of }
+import radio/auction/bids {
+  Request, are_valid, asked_into, asked_out_of, change_asked, request_in_bid, request_in_order,
+  requests_in, requests_in_silence, wanted_after,
+}
+import radio/auction/book { change_in, held_in, is_under, is_within_limits, points_of }
+import radio/auction/orders {
+  has_no_overtaking, has_room, is_in_price_order, is_sooner, is_stably_sorted, is_stopping_price,
+  net_change, orders_have_room, points_to_take, prices_are_fair, room_survives_sorting,
+}
+import radio/auction/plans { are_plans_for, are_valid_plans }
+import radio/auction/rehearsal { is_covered }
+import radio/auction/rules { clock_above, max_supply, raised_once, total_covers_each, total_for }
+
+pub spec fn can_go_on(it: auction.Auction) -> Bool { it.has_room_to_rise() }
+END
+stet check src/names.stet
