@@ -1,7 +1,7 @@
 // These tests run the real main on a simulated machine.
 import server/scenarios { CommandResult, run_command, write_file }
 import ./bids { Bid }
-import ./helpers { add, reduce, switch }
+import ./helpers { add, bidder, reduce, region, rules_for, switch }
 import ./rules { Bidder, Count, Name, Positive, Region }
 
 const example_rules: [u8] = embed "../example/rules.json"
@@ -263,19 +263,6 @@ test "a name can't send control characters to the terminal" with scenarios {
   })
 }
 
-fn region(name: Name, supply: Positive, points: Positive = 1) -> Region {
-  Region { name, supply, points, opening_price: 100 }
-}
-
-// The rules for Aster and Birch, with an eligibility for each.
-fn rules_for(take regions: List<Region>, aster: Count, birch: Count) -> Rules {
-  bidders: List<Bidder> = [
-    Bidder { name: "Aster", eligibility: aster },
-    Bidder { name: "Birch", eligibility: birch },
-  ]
-  Rules { regions, bidders, increment_percent: 10, activity_percent: 80 }
-}
-
 fn round_of(take aster: List<Bid>, take birch: List<Bid>) -> RoundBids {
   Map.of_pairs([("Aster", aster), ("Birch", birch)])
 }
@@ -287,7 +274,10 @@ fn run_auction(rules: Rules, rounds: List<RoundBids>) -> CommandResult {
 
 // Both have all their points in North and West. Aster wants South, and Birch leaves North at 108.
 fn run_move_south(take aster: List<Bid>) -> CommandResult {
-  rules = rules_for([region("North", 1), region("West", 1), region("South", 1, points: 2)], 2, 2)
+  rules = rules_for(
+    [region("North", 1), region("West", 1), region("South", 1, points: 2)],
+    [bidder("Aster", 2), bidder("Birch", 2)],
+  )
   opening: List<Bid> = [add("North", 1), add("West", 1)]
   run_auction(rules, [round_of(opening, opening), round_of(aster, [reduce("North", 1, 108)])])
 }
@@ -348,10 +338,13 @@ fn run_upward_switch(eligibility: Count) -> CommandResult {
   ]
   opening: List<Bid> = [add("North", 2), add("West", 1)]
   aster: List<Bid> = [add("East", 1), switch("North", "South", 2, 104), reduce("West", 1, 102)]
-  run_auction(Rules { ..rules_for(regions, eligibility, 3), activity_percent: 30 }, [
-    round_of(opening, opening),
-    round_of(aster, [reduce("North", 1, 108)]),
-  ])
+  run_auction(
+    Rules {
+      ..rules_for(regions, [bidder("Aster", eligibility), bidder("Birch", 3)]),
+      activity_percent: 30,
+    },
+    [round_of(opening, opening), round_of(aster, [reduce("North", 1, 108)])],
+  )
 }
 
 test "an upward switch and an addition may use every spare point" with scenarios {
@@ -415,8 +408,10 @@ test "an addition may wait for points if no switch is upward" with scenarios {
     switch("South", "East", 1, 106),
   ]
   with_example(() => {
-    played =
-      run_auction(rules_for(regions, 3, 3), [round_of(opening, opening), round_of(aster, [])])
+    played = run_auction(rules_for(regions, [bidder("Aster", 3), bidder("Birch", 3)]), [
+      round_of(opening, opening),
+      round_of(aster, []),
+    ])
     expect played.exit_code == 0 and played.stdout.ends_with("""
       Round 2
 
@@ -451,7 +446,10 @@ test "an addition may wait for points if no switch is upward" with scenarios {
 
 // Aster and Birch trade places, and Cedar's one block of excess demand makes them take turns.
 fn run_trade(supply: Positive) -> CommandResult {
-  var rules = rules_for([region("Coast", supply), region("Hills", supply)], supply, supply)
+  var rules = rules_for(
+    [region("Coast", supply), region("Hills", supply)],
+    [bidder("Aster", supply), bidder("Birch", supply)],
+  )
   rules.bidders.push(Bidder { name: "Cedar", eligibility: 1 })
   var opening = round_of([add("Coast", supply)], [add("Hills", supply)])
   opening["Cedar"] = [add("Coast", 1)]
@@ -502,7 +500,10 @@ test "bidders can trade places at the largest supply" with scenarios {
 
 test "the region that's named is the first with too many blocks" with scenarios {
   with_example(() => {
-    rules = rules_for([region("Coast", 10_000), region("Hills", 10_001)], 4, 4)
+    rules = rules_for(
+      [region("Coast", 10_000), region("Hills", 10_001)],
+      [bidder("Aster", 4), bidder("Birch", 4)],
+    )
     write_file("rules", json.encode(rules))
     expect run_command("rules") == CommandResult {
       exit_code: 1,
@@ -536,7 +537,10 @@ test "a bad plan is refused before any round, and its bidder is named" with scen
     ),
   )
 
-  var rules = rules_for([Region { ..region("Coast", 2), opening_price: 1000 }], 2, 2)
+  var rules = rules_for(
+    [Region { ..region("Coast", 2), opening_price: 1000 }],
+    [bidder("Aster", 2), bidder("Birch", 2)],
+  )
   rules.bidders.push(Bidder { name: "Cedar", eligibility: 1 })
   var opening = round_of([add("Coast", 1)], [])
   opening["Cedar"] = []
@@ -561,21 +565,30 @@ test "plans are read as strictly as the other files" with scenarios {
   )
 
   with_example(() => {
-    expect run_plans(rules_for([region("Coast", 2)], 2, 2), "\{\"Aster\": {plan}}")
-      == CommandResult { exit_code: 2, stderr: "clock-auction: plans: Aster{message}\n" }
+    expect run_plans(
+      rules_for([region("Coast", 2)], [bidder("Aster", 2), bidder("Birch", 2)]),
+      "\{\"Aster\": {plan}}",
+    ) == CommandResult { exit_code: 2, stderr: "clock-auction: plans: Aster{message}\n" }
   })
 }
 
 test "play only goes on by itself with --plans" with scenarios {
   with_example(() => {
-    expect run_plans(rules_for([region("Coast", 2)], 0, 0), `{}`).stdout.contains("Closed after 1")
+    expect run_plans(
+      rules_for([region("Coast", 2)], [bidder("Aster", 0), bidder("Birch", 0)]),
+      `{}`,
+    ).stdout.contains("Closed after 1")
     expect run_command("rules").stdout.starts_with("Waiting for the bids of round 1\n")
   })
 }
 
 test "a round that plans play is refused if the next prices wouldn't fit" with scenarios {
   plan = `{"values": {"Coast": [9223372036854775807]}}`
-  rules = Rules { ..rules_for([region("Coast", 1)], 1, 1), increment_percent: 1_000_000_000_000 }
+  rules = Rules {
+    ..rules_for([region("Coast", 1)], [bidder("Aster", 1), bidder("Birch", 1)]),
+    increment_percent: 1_000_000_000_000,
+  }
+
   with_example(() => {
     refused = run_plans(rules, "\{\"Aster\": {plan}, \"Birch\": {plan}}")
     expect refused.exit_code == 1
@@ -1159,7 +1172,12 @@ test "a clock price is made whole first, and then halfway rounds up" with scenar
     stepped("Hills", 999, 2),
     stepped("Plains", 999, 1),
   ]
-  rules = Rules { ..rules_for(regions, 1, 1), increment_percent: 15, seed: 1 }
+  rules = Rules {
+    ..rules_for(regions, [bidder("Aster", 1), bidder("Birch", 1)]),
+    increment_percent: 15,
+    seed: 1,
+  }
+
   with_example(() => {
     played = run_auction(rules, [round_of([add("Coast", 1)], [add("Coast", 1)])])
     expect played.exit_code == 0 and played.stdout == """
@@ -1193,7 +1211,11 @@ test "a clock price is made whole first, and then halfway rounds up" with scenar
 // After a first round in which both ask for both regions, Coast runs to 1,350 and Hills to 475.
 fn run_second_stepped_round(take aster: List<Bid>, take birch: List<Bid>) -> CommandResult {
   both: List<Bid> = [add("Coast", 1), add("Hills", 1)]
-  rules = Rules { ..rules_for(coast_and_hills(), 2, 2), seed: 1 }
+  rules = Rules {
+    ..rules_for(coast_and_hills(), [bidder("Aster", 2), bidder("Birch", 2)]),
+    seed: 1,
+  }
+
   run_auction(rules, [round_of(both, both), round_of(aster, birch)])
 }
 
@@ -1290,7 +1312,10 @@ test "plans face the rounded clock prices" with scenarios {
   coast = Region { ..stepped("Coast", 1000, 100), supply: 2 }
   plans = `{"Aster": {"values": {"Coast": [1600, 1333]}}, "Birch": {"values": {"Coast": [1500]}}}`
   with_example(() => {
-    played = run_plans(Rules { ..rules_for([coast], 2, 1), seed: 1 }, plans)
+    played = run_plans(
+      Rules { ..rules_for([coast], [bidder("Aster", 2), bidder("Birch", 1)]), seed: 1 },
+      plans,
+    )
     expect played.exit_code == 0 and played.stdout == """
       Round 1
 
@@ -1370,7 +1395,10 @@ test "a plan leaves room in its budget for the rounded rise" with scenarios {
     }
     """
   with_example(() => {
-    played = run_plans(Rules { ..rules_for(regions, 2, 2), seed: 1 }, plans)
+    played = run_plans(
+      Rules { ..rules_for(regions, [bidder("Aster", 2), bidder("Birch", 2)]), seed: 1 },
+      plans,
+    )
     expect played.exit_code == 0 and played.stdout == """
       Round 1
 
@@ -1440,7 +1468,10 @@ test "steps of 1 leave the examples' reports as they are" with scenarios {
 
 test "a second --plans is refused, even if it names the same file" with scenarios {
   with_example(() => {
-    write_file("rules", json.encode(rules_for([region("Coast", 1)], 1, 1)))
+    write_file(
+      "rules",
+      json.encode(rules_for([region("Coast", 1)], [bidder("Aster", 1), bidder("Birch", 1)])),
+    )
     write_file("bids", "[\{}]")
     write_file("aster", `{"Aster": {"values": {"Coast": [200]}}}`)
     write_file("birch", `{"Birch": {"values": {"Coast": [150]}}}`)
@@ -1457,7 +1488,8 @@ test "a second --plans is refused, even if it names the same file" with scenario
 }
 
 fn run_tight_budget(rounds: List<RoundBids> = [], birch: Str = "") -> CommandResult {
-  rules = rules_for([region("Coast", 1), region("Hills", 1)], 1, 1)
+  rules =
+    rules_for([region("Coast", 1), region("Hills", 1)], [bidder("Aster", 1), bidder("Birch", 1)])
   aster = `"Aster": {"values": {"Coast": [200], "Hills": [190]}, "budget": 200}`
   run_plans(rules, "\{{aster}{birch}}", rounds)
 }
@@ -1512,7 +1544,7 @@ test "a block is wanted but unsold if a coarse step kept a plan from it" with sc
     }
     """
   with_example(() => {
-    played = run_plans(rules_for(coarse_coast(), 1, 1), plans)
+    played = run_plans(rules_for(coarse_coast(), [bidder("Aster", 1), bidder("Birch", 1)]), plans)
     expect played.exit_code == 0 and played.stdout.ends_with("""
       Closed after 8 rounds
 
@@ -1535,7 +1567,7 @@ test "a block is wanted but unsold if a coarse step kept a plan from it" with sc
 
 test "a wanted block may cost just its value and the rest of the budget" with scenarios {
   rules = Rules {
-    ..rules_for(coarse_coast(), 2, 0),
+    ..rules_for(coarse_coast(), [bidder("Aster", 2), bidder("Birch", 0)]),
     bidders: [Bidder { name: "Aster", eligibility: 2 }],
   }
 
@@ -1632,7 +1664,7 @@ test "an empty list takes a bidder past its plan's budget" with scenarios {
     }
     """
   with_example(() => {
-    rules = rules_for([region("Coast", 1)], 1, 1)
+    rules = rules_for([region("Coast", 1)], [bidder("Aster", 1), bidder("Birch", 1)])
     played = run_plans(rules, plans, [RoundBids(), Map.of_pairs([("Aster", [])])])
     expect played.exit_code == 0 and played.stdout.ends_with("""
       Round 2

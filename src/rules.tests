@@ -1,9 +1,7 @@
+import ./helpers { rules_for }
+
 const north = Region { name: "north", supply: 2, points: 3, opening_price: 100 }
 const ann = Bidder { name: "ann", eligibility: 6 }
-
-fn rules_for(take regions: List<Region>, take bidders: List<Bidder>) -> Rules {
-  Rules { regions, bidders, increment_percent: 10, activity_percent: 80 }
-}
 
 test "names have to differ" {
   rules_for([north], [ann]).validate()
