@@ -11,6 +11,17 @@ const example_plans: [u8] = embed "../example/plans.json"
 const planned_report: [u8] = embed "../example/planned_report.txt"
 const largest = "9223372036854775807"
 
+// Runs the command once, on a machine that has just these files.
+pub fn run_with_files(arguments: Str, files: [(Str, [u8])] = []) -> CommandResult {
+  var ended = CommandResult {}
+  scenarios.run(main, autostart: false, () => {
+    for (name, contents) in files { write_file(name, contents) }
+    ended = run_command(arguments)
+  })
+
+  ended
+}
+
 fn with_example(scene: fn()) {
   scenarios.run(main, autostart: false, () => {
     write_file("rules", example_rules)
@@ -177,20 +188,6 @@ test "refused rules exit with 1" with scenarios {
   })
 }
 
-test "a file that can't be read exits with 2, and says where" with scenarios {
-  with_example(() => {
-    expect run_command("missing") == CommandResult {
-      exit_code: 2,
-      stderr: "clock-auction: \"missing\": no such file or folder\n",
-    }
-
-    expect run_bids(`[{"Aster": [], "Aster": []}]`)
-      == CommandResult { exit_code: 2, stderr: "clock-auction: bids: [0].Aster: appears twice\n" }
-    expect run_bids(`[{"Aster": [{"type": "add", "region": "Coast", "blocks": 1.5}]}]`).stderr
-      == "clock-auction: bids: [0].Aster[0].blocks: must be a whole number\n"
-  })
-}
-
 test "help exits with 0, and a command line that can't be read with 2" with scenarios {
   with_example(() => {
     help = run_command("--help")
@@ -199,52 +196,6 @@ test "help exits with 0, and a command line that can't be read with 2" with scen
       exit_code: 2,
       stderr: "clock-auction: too few arguments for RULES [BIDS]: expected at least 1 (see --help)\n",
     }
-  })
-}
-
-test "a misspelled cap is refused" with scenarios {
-  with_example(() => {
-    write_file("rules", example_rules.replace(`"cap"`, `"caps"`))
-    expect run_command("rules").exit_code == 2
-  })
-}
-
-test "rules with a field that's missing or out of range can't be read" with scenarios {
-  (text, edited, message) = each(
-    (`"Birch"`, `" "`, "bidders[1].name: can't be blank"),
-    (`"supply": 4, `, "", "regions[0].supply: is needed"),
-    (`"supply": 4`, `"supply": 0`, "regions[0].supply: must be at least 1"),
-    (`"points": 2`, `"points": 0`, "regions[0].points: must be at least 1"),
-    (`"opening_price": 400`, `"opening_price": 0`, "regions[1].opening_price: must be at least 1"),
-    (`, "eligibility": 6`, "", "bidders[2].eligibility: is needed"),
-    (`"cap": 4`, `"cap": -1`, "bidders[1].cap: must be at least 0"),
-    (`"increment_percent": 10`, `"increment_percent": 0`, "increment_percent: must be at least 1"),
-    (`"activity_percent": 80`, `"activity_percent": 0`, "activity_percent: must be 1 to 100"),
-    (`"activity_percent": 80`, `"activity_percent": 101`, "activity_percent: must be 1 to 100"),
-  )
-
-  with_example(() => {
-    write_file("rules", example_rules.replace(text, edited))
-    expect run_command("rules")
-      == CommandResult { exit_code: 2, stderr: "clock-auction: rules: {message}\n" }
-  })
-}
-
-test "a bid with a field that's missing or out of range can't be read" with scenarios {
-  (bid, message) = each(
-    (`{"type": "add", "region": "Coast"}`, "blocks: is needed"),
-    (`{"type": "add", "region": "Coast", "blocks": 0}`, "blocks: must be at least 1"),
-    (
-      `{"type": "add", "region": "Coast", "blocks": 1, "price": 1000}`,
-      "price: line 1: the name at column 61 isn't allowed here",
-    ),
-    (`{"type": "reduce", "region": "Coast", "blocks": 1}`, "price: is needed"),
-    (`{"type": "switch", "from": "Coast", "to": "Hills", "blocks": 1}`, "price: is needed"),
-  )
-
-  with_example(() => {
-    expect run_bids("[\{\"Aster\": [{bid}]}]")
-      == CommandResult { exit_code: 2, stderr: "clock-auction: bids: [0].Aster[0].{message}\n" }
   })
 }
 
@@ -547,28 +498,6 @@ test "a bad plan is refused before any round, and its bidder is named" with scen
   with_example(() => {
     expect run_plans(rules, plans, [opening])
       == CommandResult { exit_code: 1, stderr: "clock-auction: plans: {message}\n" }
-  })
-}
-
-test "plans are read as strictly as the other files" with scenarios {
-  (plan, message) = each(
-    (`{"budget": 5}`, ".values: is needed"),
-    (`{"values": {"Coast": [5, 0]}}`, ".values.Coast[1]: must be at least 1"),
-    (`{"values": {"Coast": [1.5]}}`, ".values.Coast[0]: must be a whole number"),
-    (`{"values": {"Coast": [5], "Coast": [4]}}`, ".values.Coast: appears twice"),
-    (`{"values": {}, "budget": 0}`, ".budget: must be at least 1"),
-    (
-      `{"values": {}, "budgets": 5}`,
-      ".budgets: line 1: budgets isn't allowed here. Did you mean budget?",
-    ),
-    (`{"values": {}}, "Aster": {"values": {}}`, ": appears twice"),
-  )
-
-  with_example(() => {
-    expect run_plans(
-      rules_for([region("Coast", 2)], [bidder("Aster", 2), bidder("Birch", 2)]),
-      "\{\"Aster\": {plan}}",
-    ) == CommandResult { exit_code: 2, stderr: "clock-auction: plans: Aster{message}\n" }
   })
 }
 
@@ -1436,24 +1365,6 @@ test "a plan leaves room in its budget for the rounded rise" with scenarios {
 
 fn example_with_step(step: Str) -> List<u8> {
   example_rules.replace(`"opening_price"`, `"price_step": ` + step + `, "opening_price"`)
-}
-
-test "a step that isn't a positive whole number can't be read" with scenarios {
-  (step, message) = each(
-    ("0", "must be at least 1"),
-    ("-50", "must be at least 1"),
-    ("2.5", "must be a whole number"),
-    (`"50"`, "must be a whole number"),
-    ("null", "is null"),
-  )
-
-  with_example(() => {
-    write_file("rules", example_with_step(step))
-    expect run_command("rules") == CommandResult {
-      exit_code: 2,
-      stderr: "clock-auction: rules: regions[0].price_step: {message}\n",
-    }
-  })
 }
 
 test "steps of 1 leave the examples' reports as they are" with scenarios {

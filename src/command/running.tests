@@ -1,0 +1,75 @@
+// Short ways to run the command, and to say what it should print.
+import json
+import server/scenarios { CommandResult }
+import ../auction { RoundBids }
+import ../bids { Bid }
+import ../main { run_with_files }
+import ../rules { Rules }
+
+pub const example_rules: [u8] = embed "../../example/rules.json"
+pub const example_bids: [u8] = embed "../../example/bids.json"
+pub const example_plans: [u8] = embed "../../example/plans.json"
+pub const example_report: [u8] = embed "../../example/report.txt"
+pub const planned_report: [u8] = embed "../../example/planned_report.txt"
+pub const largest = "9223372036854775807"
+
+// The command line names just the files that are given.
+pub fn run_files(rules: [u8], bids: [u8]? = none, plans: [u8]? = none) -> CommandResult {
+  var arguments = "rules", files: List<(Str, [u8])> = [("rules", rules)]
+  if bids is some(contents) {
+    arguments += " bids"
+    files.push(("bids", contents))
+  }
+
+  if plans is some(contents) {
+    arguments += " --plans plans"
+    files.push(("plans", contents))
+  }
+
+  run_with_files(arguments, files)
+}
+
+// Each plan is in JSON, after its bidder's name. There's only a file of bids if there are rounds.
+pub fn run_auction(
+  rules: Rules,
+  rounds: List<RoundBids> = [],
+  plans: [Str]? = none,
+) -> CommandResult {
+  bids = json.encode(rounds)
+  plans_file = plans.map(each => "\{" + each.join(", ") + "}")
+  run_files(
+    json.encode(rules),
+    if rounds.is_empty() { none } else { bids.bytes },
+    plans_file?.bytes,
+  )
+}
+
+// A bidder that isn't given a list is left out of the round.
+pub fn round_of(
+  aster: List<Bid>? = none,
+  birch: List<Bid>? = none,
+  cedar: List<Bid>? = none,
+  dune: List<Bid>? = none,
+  elm: List<Bid>? = none,
+) -> RoundBids {
+  var round = RoundBids()
+  for (name, bids) in [
+    ("Aster", aster),
+    ("Birch", birch),
+    ("Cedar", cedar),
+    ("Dune", dune),
+    ("Elm", elm),
+  ] {
+    if bids is some(own) { round[name] = own }
+  }
+
+  round
+}
+
+// A run that prints this report, and exits with 0.
+pub fn success(report: [u8]) -> CommandResult { CommandResult { stdout: report.utf8_lossy() } }
+
+// A run that prints any rounds in `report`, and then stops with this code and message.
+pub fn failure(exit_code: Int, message: Str, report: [u8] = []) -> CommandResult {
+  CommandResult { exit_code, stdout: report.utf8_lossy(), stderr: "clock-auction: {message}\n" }
+}
