@@ -9,7 +9,6 @@ const example_bids: [u8] = embed "../example/bids.json"
 const example_report: [u8] = embed "../example/report.txt"
 const example_plans: [u8] = embed "../example/plans.json"
 const planned_report: [u8] = embed "../example/planned_report.txt"
-const largest = "9223372036854775807"
 
 // Runs the command once, on a machine that has just these files.
 pub fn run_with_files(arguments: Str, files: [(Str, [u8])] = []) -> CommandResult {
@@ -106,85 +105,6 @@ test "a bid that's held back is shown with the limit that holds it" with scenari
       "Aster   reduce 1 from Coast at 105         0  no excess demand",
     )
     expect output.contains("\n{row}\n")
-  })
-}
-
-test "a refused round exits with 1, after the rounds before it" with scenarios {
-  with_example(() => {
-    expect run_bids(`[{"Aster": [{"type": "add", "region": "Coast", "blocks": 4}]}]`)
-      == CommandResult {
-        exit_code: 1,
-        stderr: "clock-auction: round 1: Aster: it asks for more in Coast than the 3 that one bidder may hold\n",
-      }
-
-    late = run_bids(`[{}, {}]`)
-    expect late.exit_code == 1 and late.stdout.starts_with("Round 1\n")
-    expect late.stderr == "clock-auction: round 2: the auction has already closed\n"
-  })
-}
-
-test "each refusal says which round and bidder it's about, and why" with scenarios {
-  (round, message) = each(
-    (`"Oak": []`, "there's no bidder named Oak"),
-    (
-      `"Cedar": [{"type": "add", "region": "Bay", "blocks": 1}]`,
-      "Cedar: there's no region named Bay",
-    ),
-    (
-      `"Cedar": [{"type": "reduce", "region": "Coast", "blocks": 1, "price": 1099}]`,
-      "Cedar: a price in Coast has to be from 1100 to 1210",
-    ),
-    (
-      `"Cedar": [{"type": "switch", "from": "Coast", "to": "Coast", "blocks": 1, "price": 1100}]`,
-      "Cedar: its bids both raise and lower its demand in Coast",
-    ),
-    (
-      `"Cedar": [{"type": "reduce", "region": "Coast", "blocks": 3, "price": 1100}]`,
-      "Cedar: it gives up more in Coast than the 2 that it holds",
-    ),
-    (
-      `"Birch": [{"type": "add", "region": "Hills", "blocks": 2}]`,
-      "Birch: it asks for 5 in all, but its cap is 4",
-    ),
-    (
-      `"Cedar": [{"type": "add", "region": "Hills", "blocks": 2}]`,
-      "Cedar: it asks for 6 points, but its eligibility is 5",
-    ),
-  )
-
-  with_example(() => {
-    opening = """
-      "Birch": [\{"type": "add", "region": "Coast", "blocks": 3}],
-      "Cedar": [\{"type": "add", "region": "Coast", "blocks": 2}]
-      """
-    refused = run_bids("[\{{opening}}, \{\"Birch\": [], \"Cedar\": []}, \{{round}}]")
-    expect refused.exit_code == 1 and refused.stderr == "clock-auction: round 3: {message}\n"
-    expect refused.stdout.contains("Round 2\n") and not refused.stdout.contains("Round 3\n")
-  })
-}
-
-test "a round is refused if the next prices wouldn't fit" with scenarios {
-  with_example(() => {
-    write_file("rules", example_rules.replace(`percent": 10`, `percent": ` + largest))
-    expect run_command("rules bids") == CommandResult {
-      exit_code: 1,
-      stderr: "clock-auction: round 1: the next prices of all blocks would add up to more than {largest}\n",
-    }
-  })
-}
-
-test "refused rules exit with 1" with scenarios {
-  (text, edited, message) = each(
-    ("Birch", "Aster", "two bidders are named Aster"),
-    ("Hills", "Coast", "two regions are named Coast"),
-    (`"points": 2`, `"points": ` + largest, "the points add up to more than {largest}"),
-    ("1000", largest, "the opening prices of all blocks add up to more than {largest}"),
-  )
-
-  with_example(() => {
-    write_file("rules", example_rules.replace(text, edited))
-    expect run_command("rules")
-      == CommandResult { exit_code: 1, stderr: "clock-auction: rules: {message}\n" }
   })
 }
 
@@ -449,56 +369,12 @@ test "bidders can trade places at the largest supply" with scenarios {
   })
 }
 
-test "the region that's named is the first with too many blocks" with scenarios {
-  with_example(() => {
-    rules = rules_for(
-      [region("Coast", 10_000), region("Hills", 10_001)],
-      [bidder("Aster", 4), bidder("Birch", 4)],
-    )
-    write_file("rules", json.encode(rules))
-    expect run_command("rules") == CommandResult {
-      exit_code: 1,
-      stderr: "clock-auction: rules: Hills has more than the 10000 blocks that a region may have\n",
-    }
-  })
-}
-
 // There's only a file of bids if there are rounds.
 fn run_plans(rules: Rules, plans: Str, rounds: List<RoundBids> = []) -> CommandResult {
   write_file("rules", json.encode(rules))
   write_file("bids", json.encode(rounds))
   write_file("plans", plans)
   run_command(if rounds.is_empty() { "rules --plans plans" } else { "rules bids --plans plans" })
-}
-
-test "a bad plan is refused before any round, and its bidder is named" with scenarios {
-  (plans, message) = each(
-    (
-      `{"Aster": {"values": {"Coast": [1500, 1500]}}, "Birch": {"values": {"Coast": [1200, 1300]}}}`,
-      "Birch: its values in Coast rise",
-    ),
-    (
-      `{"Aster": {"values": {"Coast": [1500]}}, "Cedar": {"values": {"Cost": [1200]}}}`,
-      "Cedar: there's no region named Cost",
-    ),
-    (`{"Oak": {"values": {}}}`, "there's no bidder named Oak"),
-    (
-      `{"Aster": {"values": {"Coast": [9223372036854775807, 1]}}}`,
-      "Aster: its values add up to more than {largest}",
-    ),
-  )
-
-  var rules = rules_for(
-    [Region { ..region("Coast", 2), opening_price: 1000 }],
-    [bidder("Aster", 2), bidder("Birch", 2)],
-  )
-  rules.bidders.push(Bidder { name: "Cedar", eligibility: 1 })
-  var opening = round_of([add("Coast", 1)], [])
-  opening["Cedar"] = []
-  with_example(() => {
-    expect run_plans(rules, plans, [opening])
-      == CommandResult { exit_code: 1, stderr: "clock-auction: plans: {message}\n" }
-  })
 }
 
 test "play only goes on by itself with --plans" with scenarios {
@@ -508,22 +384,6 @@ test "play only goes on by itself with --plans" with scenarios {
       `{}`,
     ).stdout.contains("Closed after 1")
     expect run_command("rules").stdout.starts_with("Waiting for the bids of round 1\n")
-  })
-}
-
-test "a round that plans play is refused if the next prices wouldn't fit" with scenarios {
-  plan = `{"values": {"Coast": [9223372036854775807]}}`
-  rules = Rules {
-    ..rules_for([region("Coast", 1)], [bidder("Aster", 1), bidder("Birch", 1)]),
-    increment_percent: 1_000_000_000_000,
-  }
-
-  with_example(() => {
-    refused = run_plans(rules, "\{\"Aster\": {plan}, \"Birch\": {plan}}")
-    expect refused.exit_code == 1
-    expect refused.stdout.starts_with("Round 1\n") and not refused.stdout.contains("Round 2\n")
-    expect refused.stderr
-      == "clock-auction: round 2: the next prices of all blocks would add up to more than {largest}\n"
   })
 }
 

@@ -11,7 +11,14 @@ pub const example_bids: [u8] = embed "../../example/bids.json"
 pub const example_plans: [u8] = embed "../../example/plans.json"
 pub const example_report: [u8] = embed "../../example/report.txt"
 pub const planned_report: [u8] = embed "../../example/planned_report.txt"
-pub const largest = "9223372036854775807"
+const saved_reports = embed "reports/"
+
+// The whole report in reports/NAME.txt. A test makes its point first, and then compares the rest.
+pub fn saved_report(name: Str) -> List<u8> {
+  (_, report) = saved_reports.first_where(((file, _)) => file == "{name}.txt")
+    else panic("each report that a test names is saved")
+  copy report
+}
 
 // The command line names just the files that are given.
 pub fn run_files(rules: [u8], bids: [u8]? = none, plans: [u8]? = none) -> CommandResult {
@@ -72,4 +79,12 @@ pub fn success(report: [u8]) -> CommandResult { CommandResult { stdout: report.u
 // A run that prints any rounds in `report`, and then stops with this code and message.
 pub fn failure(exit_code: Int, message: Str, report: [u8] = []) -> CommandResult {
   CommandResult { exit_code, stdout: report.utf8_lossy(), stderr: "clock-auction: {message}\n" }
+}
+
+// Whether a run printed the rounds before this one, and then refused it for this reason.
+pub fn is_refused(run: CommandResult, round: Int, reason: Str) -> Bool {
+  run == failure(1, "round {round}: {reason}", run.stdout)
+    and run.stdout.starts_with("Round 1\n")
+    and run.stdout.contains("Round {round - 1}\n")
+    and not run.stdout.contains("Round {round}\n")
 }
