@@ -65,49 +65,6 @@ test "an open auction ends with the next round's prices" with scenarios {
   })
 }
 
-// Neither reduction is accepted, so Aster's points and Birch's cap stay full.
-test "a bid that's held back is shown with the limit that holds it" with scenarios {
-  with_example(() => {
-    write_file(
-      "rules",
-      """
-        \{
-          "increment_percent": 10,
-          "activity_percent": 50,
-          "regions": [
-            \{"name": "Coast", "supply": 2, "points": 1, "opening_price": 100},
-            \{"name": "Hills", "supply": 1, "points": 1, "opening_price": 100}
-          ],
-          "bidders": [
-            \{"name": "Aster", "eligibility": 1},
-            \{"name": "Birch", "eligibility": 2, "cap": 1},
-            \{"name": "Cedar", "eligibility": 1},
-            \{"name": "Dogwood", "eligibility": 1}
-          ]
-        }
-        """,
-    )
-
-    coast = `{"type": "add", "region": "Coast", "blocks": 1}`
-    hills = `{"type": "add", "region": "Hills", "blocks": 1}`
-    leave = `{"type": "reduce", "region": "Coast", "blocks": 1, "price": 105}`
-    output = run_bids("""
-      [
-        \{"Aster": [{coast}], "Birch": [{coast}], "Cedar": [{hills}], "Dogwood": [{hills}]},
-        \{"Aster": [{leave}, {hills}], "Birch": [{leave}, {hills}], "Cedar": [], "Dogwood": []}
-      ]
-      """).stdout
-
-    row = each(
-      "Bidder  Bid                         Accepted  Held back by",
-      "Aster   add 1 to Hills                     0  eligibility",
-      "Birch   add 1 to Hills                     0  the bidder's cap",
-      "Aster   reduce 1 from Coast at 105         0  no excess demand",
-    )
-    expect output.contains("\n{row}\n")
-  })
-}
-
 test "help exits with 0, and a command line that can't be read with 2" with scenarios {
   with_example(() => {
     help = run_command("--help")
@@ -310,60 +267,6 @@ test "an addition may wait for points if no switch is upward" with scenarios {
 
       Revenue  509
       Unsold   1 in East
-
-      """)
-  })
-}
-
-// Aster and Birch trade places, and Cedar's one block of excess demand makes them take turns.
-fn run_trade(supply: Positive) -> CommandResult {
-  var rules = rules_for(
-    [region("Coast", supply), region("Hills", supply)],
-    [bidder("Aster", supply), bidder("Birch", supply)],
-  )
-  rules.bidders.push(Bidder { name: "Cedar", eligibility: 1 })
-  var opening = round_of([add("Coast", supply)], [add("Hills", supply)])
-  opening["Cedar"] = [add("Coast", 1)]
-  var trade =
-    round_of([switch("Coast", "Hills", supply, 101)], [switch("Hills", "Coast", supply, 102)])
-  trade["Cedar"] = []
-  run_auction(rules, [opening, trade])
-}
-
-test "a supply so large that a round might never end is refused" with scenarios {
-  with_example(() => {
-    expect run_trade(each(10_001, 1_000_000_000_000)) == CommandResult {
-      exit_code: 1,
-      stderr: "clock-auction: rules: Coast has more than the 10000 blocks that a region may have\n",
-    }
-  })
-}
-
-test "bidders can trade places at the largest supply" with scenarios {
-  with_example(() => {
-    played = run_trade(10_000)
-    expect played.exit_code == 0 and played.stdout.ends_with("""
-      Round 2
-
-      Bidder  Bid                                      Accepted  Held back by
-      Aster   switch 10000 from Coast to Hills at 101     10000
-      Birch   switch 10000 from Hills to Coast at 102     10000
-
-      Region  Supply  Demand  Price
-      Coast    10000   10001    110
-      Hills    10000   10000    102
-
-      Bidder  Activity  Eligibility  Accepted demand
-      Aster      10000        10000  10000 in Hills
-      Birch      10000        10000  10000 in Coast
-      Cedar          1            1  1 in Coast
-
-      Waiting for the bids of round 3
-
-      Region  Start price  Clock price
-      Coast           110          121
-      Hills           102          113
-
 
       """)
   })

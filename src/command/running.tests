@@ -1,4 +1,4 @@
-// Short ways to run the command, and to say what it should print.
+// Short ways to run the command, to say what it should print, and to pick rows out of its report.
 import json
 import server/scenarios { CommandResult }
 import ../auction { RoundBids }
@@ -87,4 +87,23 @@ pub fn is_refused(run: CommandResult, round: Int, reason: Str) -> Bool {
     and run.stdout.starts_with("Round 1\n")
     and run.stdout.contains("Round {round - 1}\n")
     and not run.stdout.contains("Round {round}\n")
+}
+
+// The rows of the last table that has this heading, with " | " between their cells.
+pub fn rows_under(heading: Str, report: Str) -> List<Text> {
+  tables = report.split_text("\n\n").map(text => text.lines().map(line => cells_of(line)))
+  found =
+    tables.last_where(lines => lines.first() is some(first) and first.has(heading)) else return []
+  found[1..].map(cells => cells.join(" | "))
+}
+
+fn cells_of(line: Str) -> List<Text> {
+  line.split_text("  ").filter(cell => not cell.is_blank()).map(cell => "{cell.trim()}")
+}
+
+// The rows of one round's bids: bidder, bid, blocks accepted, and what held it back.
+pub fn bids_in(round: Int, report: Str) -> List<Text> {
+  (_, rest) = report.cut_text("Round {round}\n\n")
+  (own, _) = (rest else panic("the round was played")).cut_text("Round {round + 1}\n")
+  rows_under("Bid", own)
 }
