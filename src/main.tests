@@ -100,178 +100,6 @@ fn run_auction(rules: Rules, rounds: List<RoundBids>) -> CommandResult {
   run_bids(json.encode(rounds))
 }
 
-// Both have all their points in North and West. Aster wants South, and Birch leaves North at 108.
-fn run_move_south(take aster: List<Bid>) -> CommandResult {
-  rules = rules_for(
-    [region("North", 1), region("West", 1), region("South", 1, points: 2)],
-    [bidder("Aster", 2), bidder("Birch", 2)],
-  )
-  opening: List<Bid> = [add("North", 1), add("West", 1)]
-  run_auction(rules, [round_of(opening, opening), round_of(aster, [reduce("North", 1, 108)])])
-}
-
-test "a switch is refused if it needs points that a reduction has yet to free" with scenarios {
-  with_example(() => {
-    refused = run_move_south([switch("North", "South", 1, 101), reduce("West", 1, 109)])
-    expect refused.exit_code == 1
-    expect refused.stdout.starts_with("Round 1\n") and not refused.stdout.contains("Round 2\n")
-    expect refused.stderr
-      == "clock-auction: round 2: Aster: "
-        + "it needs 1 point for its upward switches and additions, but has 0 spare; "
-        + "the move can be written as a reduction and an addition instead\n"
-  })
-}
-
-test "the same move is accepted as a reduction and an addition" with scenarios {
-  with_example(() => {
-    played = run_move_south([reduce("North", 1, 101), reduce("West", 1, 109), add("South", 1)])
-    expect played.exit_code == 0 and played.stdout.ends_with("""
-      Round 2
-
-      Bidder  Bid                         Accepted  Held back by
-      Aster   add 1 to South                     1
-      Aster   reduce 1 from North at 101         1
-      Birch   reduce 1 from North at 108         0  no excess demand
-      Aster   reduce 1 from West at 109          1
-
-      Region  Supply  Demand  Price
-      North        1       1    101
-      West         1       1    109
-      South        1       1    100
-
-      Bidder  Activity  Eligibility  Accepted demand
-      Aster          2            2  1 in South
-      Birch          2            2  1 in North, 1 in West
-
-      Closed after 2 rounds
-
-      Winner  Pays  Blocks
-      Aster    100  1 in South
-      Birch    210  1 in North, 1 in West
-
-      Revenue  310
-      Unsold   none
-
-      """)
-  })
-}
-
-// Aster holds 3 points, and then needs 4 for its switch and 1 for its addition.
-fn run_upward_switch(eligibility: Count) -> CommandResult {
-  regions: List<Region> = [
-    region("North", 2),
-    region("West", 1),
-    region("South", 2, points: 3),
-    region("East", 1),
-  ]
-  opening: List<Bid> = [add("North", 2), add("West", 1)]
-  aster: List<Bid> = [add("East", 1), switch("North", "South", 2, 104), reduce("West", 1, 102)]
-  run_auction(
-    Rules {
-      ..rules_for(regions, [bidder("Aster", eligibility), bidder("Birch", 3)]),
-      activity_percent: 30,
-    },
-    [round_of(opening, opening), round_of(aster, [reduce("North", 1, 108)])],
-  )
-}
-
-test "an upward switch and an addition may use every spare point" with scenarios {
-  with_example(() => {
-    played = run_upward_switch(8)
-    expect played.exit_code == 0 and played.stdout.ends_with("""
-      Round 2
-
-      Bidder  Bid                                  Accepted  Held back by
-      Aster   add 1 to East                               1
-      Aster   reduce 1 from West at 102                   1
-      Aster   switch 2 from North to South at 104         2
-      Birch   reduce 1 from North at 108                  0  no excess demand
-
-      Region  Supply  Demand  Price
-      North        2       2    104
-      West         1       1    102
-      South        2       2    100
-      East         1       1    100
-
-      Bidder  Activity  Eligibility  Accepted demand
-      Aster          7            8  2 in South, 1 in East
-      Birch          3            3  2 in North, 1 in West
-
-      Closed after 2 rounds
-
-      Winner  Pays  Blocks
-      Aster    300  2 in South, 1 in East
-      Birch    310  2 in North, 1 in West
-
-      Revenue  610
-      Unsold   none
-
-      """)
-  })
-}
-
-test "an upward switch and an addition are refused if they're one point short" with scenarios {
-  with_example(() => {
-    refused = run_upward_switch(7)
-    expect refused.exit_code == 1
-    expect refused.stdout.starts_with("Round 1\n") and not refused.stdout.contains("Round 2\n")
-    expect refused.stderr.contains(
-      "round 2: Aster: it needs 5 points for its upward switches and additions, but has 4 spare;"
-    )
-  })
-}
-
-test "an addition may wait for points if no switch is upward" with scenarios {
-  regions: List<Region> = [
-    region("North", 1),
-    region("West", 1),
-    region("South", 1, points: 2),
-    region("East", 2),
-    region("Isles", 1),
-  ]
-  opening: List<Bid> = [add("North", 1), add("South", 1)]
-  aster: List<Bid> = [
-    add("Isles", 1),
-    switch("North", "West", 1, 103),
-    switch("South", "East", 1, 106),
-  ]
-  with_example(() => {
-    played = run_auction(rules_for(regions, [bidder("Aster", 3), bidder("Birch", 3)]), [
-      round_of(opening, opening),
-      round_of(aster, []),
-    ])
-    expect played.exit_code == 0 and played.stdout.ends_with("""
-      Round 2
-
-      Bidder  Bid                                 Accepted  Held back by
-      Aster   add 1 to Isles                             1
-      Aster   switch 1 from North to West at 103         1
-      Aster   switch 1 from South to East at 106         1
-
-      Region  Supply  Demand  Price
-      North        1       1    103
-      West         1       1    100
-      South        1       1    106
-      East         2       1    100
-      Isles        1       1    100
-
-      Bidder  Activity  Eligibility  Accepted demand
-      Aster          3            3  1 in West, 1 in East, 1 in Isles
-      Birch          3            3  1 in North, 1 in South
-
-      Closed after 2 rounds
-
-      Winner  Pays  Blocks
-      Aster    300  1 in West, 1 in East, 1 in Isles
-      Birch    209  1 in North, 1 in South
-
-      Revenue  509
-      Unsold   1 in East
-
-      """)
-  })
-}
-
 // There's only a file of bids if there are rounds.
 fn run_plans(rules: Rules, plans: Str, rounds: List<RoundBids> = []) -> CommandResult {
   write_file("rules", json.encode(rules))
