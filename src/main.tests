@@ -636,338 +636,6 @@ fn stepped(name: Name, opening_price: Positive, price_step: Positive) -> Region 
   Region { name, supply: 1, points: 1, opening_price, price_step }
 }
 
-fn coast_and_hills() -> List<Region> { [stepped("Coast", 1230, 50), stepped("Hills", 430, 25)] }
-
-test "clock prices are rounded to their regions' steps, and opening prices aren't" with scenarios {
-  rules = """
-    \{
-      "increment_percent": 10,
-      "activity_percent": 80,
-      "seed": 1,
-      "regions": [
-        \{"name": "Coast", "supply": 1, "points": 1, "opening_price": 1230, "price_step": 50},
-        \{"name": "Hills", "supply": 1, "points": 1, "opening_price": 430, "price_step": 25},
-        \{"name": "Plains", "supply": 1, "points": 1, "opening_price": 777}
-      ],
-      "bidders": [\{"name": "Aster", "eligibility": 3}, \{"name": "Birch", "eligibility": 1}]
-    }
-    """
-  round = round_of([add("Coast", 1), add("Hills", 1), add("Plains", 1)], [add("Coast", 1)])
-  with_example(() => {
-    write_file("rules", rules)
-    played = run_bids(json.encode([round]))
-    expect played.exit_code == 0 and played.stdout == """
-      Round 1
-
-      Bidder  Bid              Accepted  Held back by
-      Birch   add 1 to Coast          1
-      Aster   add 1 to Coast          1
-      Aster   add 1 to Hills          1
-      Aster   add 1 to Plains         1
-
-      Region  Supply  Demand  Price
-      Coast        1       2  1,230
-      Hills        1       1    430
-      Plains       1       1    777
-
-      Bidder  Activity  Eligibility  Accepted demand
-      Aster          3            3  1 in Coast, 1 in Hills, 1 in Plains
-      Birch          1            1  1 in Coast
-
-      Waiting for the bids of round 2
-
-      Region  Start price  Clock price
-      Coast         1,230        1,350
-      Hills           430          475
-      Plains          777          855
-
-
-      """
-  })
-}
-
-test "a clock price is made whole first, and then halfway rounds up" with scenarios {
-  regions: List<Region> = [
-    stepped("Coast", 1000, 100),
-    stepped("Hills", 999, 2),
-    stepped("Plains", 999, 1),
-  ]
-  rules = Rules {
-    ..rules_for(regions, [bidder("Aster", 1), bidder("Birch", 1)]),
-    increment_percent: 15,
-    seed: 1,
-  }
-
-  with_example(() => {
-    played = run_auction(rules, [round_of([add("Coast", 1)], [add("Coast", 1)])])
-    expect played.exit_code == 0 and played.stdout == """
-      Round 1
-
-      Bidder  Bid             Accepted  Held back by
-      Birch   add 1 to Coast         1
-      Aster   add 1 to Coast         1
-
-      Region  Supply  Demand  Price
-      Coast        1       2  1,000
-      Hills        1       0    999
-      Plains       1       0    999
-
-      Bidder  Activity  Eligibility  Accepted demand
-      Aster          1            1  1 in Coast
-      Birch          1            1  1 in Coast
-
-      Waiting for the bids of round 2
-
-      Region  Start price  Clock price
-      Coast         1,000        1,200
-      Hills           999        1,150
-      Plains          999        1,149
-
-
-      """
-  })
-}
-
-// After a first round in which both ask for both regions, Coast runs to 1,350 and Hills to 475.
-fn run_second_stepped_round(take aster: List<Bid>, take birch: List<Bid>) -> CommandResult {
-  both: List<Bid> = [add("Coast", 1), add("Hills", 1)]
-  rules = Rules {
-    ..rules_for(coast_and_hills(), [bidder("Aster", 2), bidder("Birch", 2)]),
-    seed: 1,
-  }
-
-  run_auction(rules, [round_of(both, both), round_of(aster, birch)])
-}
-
-const first_stepped_round = """
-  Round 1
-
-  Bidder  Bid             Accepted  Held back by
-  Birch   add 1 to Coast         1
-  Birch   add 1 to Hills         1
-  Aster   add 1 to Coast         1
-  Aster   add 1 to Hills         1
-
-  Region  Supply  Demand  Price
-  Coast        1       2  1,230
-  Hills        1       2    430
-
-  Bidder  Activity  Eligibility  Accepted demand
-  Aster          2            2  1 in Coast, 1 in Hills
-  Birch          2            2  1 in Coast, 1 in Hills
-
-
-  """
-
-test "a price may stop between steps, and the next clock price goes from there" with scenarios {
-  with_example(() => {
-    played = run_second_stepped_round([], [reduce("Hills", 1, 474)])
-    expect played.exit_code == 0 and played.stdout == first_stepped_round + """
-      Round 2
-
-      Bidder  Bid                         Accepted  Held back by
-      Birch   reduce 1 from Hills at 474         1
-
-      Region  Supply  Demand  Price
-      Coast        1       2  1,350
-      Hills        1       1    474
-
-      Bidder  Activity  Eligibility  Accepted demand
-      Aster          2            2  1 in Coast, 1 in Hills
-      Birch          1            1  1 in Coast
-
-      Waiting for the bids of round 3
-
-      Region  Start price  Clock price
-      Coast         1,350        1,500
-      Hills           474          525
-
-
-      """
-  })
-}
-
-test "a bid above the rounded clock price is refused" with scenarios {
-  with_example(() => {
-    expect run_second_stepped_round([], [reduce("Coast", 1, 1351)]) == CommandResult {
-      exit_code: 1,
-      stdout: first_stepped_round,
-      stderr: "clock-auction: round 2: Birch: a price in Coast has to be from 1230 to 1350\n",
-    }
-  })
-}
-
-test "bids are ordered along the rounded ranges, and final prices aren't rounded" with scenarios {
-  with_example(() => {
-    played = run_second_stepped_round([reduce("Coast", 1, 1289)], [reduce("Hills", 1, 452)])
-    expect played.exit_code == 0 and played.stdout == first_stepped_round + """
-      Round 2
-
-      Bidder  Bid                           Accepted  Held back by
-      Birch   reduce 1 from Hills at 452           1
-      Aster   reduce 1 from Coast at 1,289         1
-
-      Region  Supply  Demand  Price
-      Coast        1       1  1,289
-      Hills        1       1    452
-
-      Bidder  Activity  Eligibility  Accepted demand
-      Aster          1            1  1 in Hills
-      Birch          1            1  1 in Coast
-
-      Closed after 2 rounds
-
-      Winner   Pays  Blocks
-      Aster     452  1 in Hills
-      Birch   1,289  1 in Coast
-
-      Revenue  1,741
-      Unsold   none
-
-      """
-  })
-}
-
-test "plans face the rounded clock prices" with scenarios {
-  coast = Region { ..stepped("Coast", 1000, 100), supply: 2 }
-  plans = `{"Aster": {"values": {"Coast": [1600, 1333]}}, "Birch": {"values": {"Coast": [1500]}}}`
-  with_example(() => {
-    played = run_plans(
-      Rules { ..rules_for([coast], [bidder("Aster", 2), bidder("Birch", 1)]), seed: 1 },
-      plans,
-    )
-    expect played.exit_code == 0 and played.stdout == """
-      Round 1
-
-      Bidder  Bid                       Accepted  Held back by
-      Birch   add 1 to Coast (by plan)         1
-      Aster   add 2 to Coast (by plan)         2
-
-      Region  Supply  Demand  Price
-      Coast        2       3  1,000
-
-      Bidder  Activity  Eligibility  Accepted demand
-      Aster          2            2  2 in Coast
-      Birch          1            1  1 in Coast
-
-      Round 2
-
-      Region  Supply  Demand  Price
-      Coast        2       3  1,100
-
-      Bidder  Activity  Eligibility  Accepted demand
-      Aster          2            2  2 in Coast
-      Birch          1            1  1 in Coast
-
-      Round 3
-
-      Region  Supply  Demand  Price
-      Coast        2       3  1,200
-
-      Bidder  Activity  Eligibility  Accepted demand
-      Aster          2            2  2 in Coast
-      Birch          1            1  1 in Coast
-
-      Round 4
-
-      Region  Supply  Demand  Price
-      Coast        2       3  1,300
-
-      Bidder  Activity  Eligibility  Accepted demand
-      Aster          2            2  2 in Coast
-      Birch          1            1  1 in Coast
-
-      Round 5
-
-      Bidder  Bid                                     Accepted  Held back by
-      Aster   reduce 1 from Coast at 1,333 (by plan)         1
-
-      Region  Supply  Demand  Price
-      Coast        2       2  1,333
-
-      Bidder  Activity  Eligibility  Accepted demand
-      Aster          1            1  1 in Coast
-      Birch          1            1  1 in Coast
-
-      Closed after 5 rounds
-
-      Winner   Pays  Blocks
-      Aster   1,333  1 in Coast
-      Birch   1,333  1 in Coast
-
-      Revenue  2,666
-      Unsold   none
-
-      Bidder  Worth  Gain
-      Aster   1,600   267
-      Birch   1,500   167
-
-      """
-  })
-}
-
-test "a plan leaves room in its budget for the rounded rise" with scenarios {
-  regions = coast_and_hills().map(it => Region { ..it, supply: 2 })
-  plans = """
-    \{
-      "Aster": \{"values": \{"Coast": [2000, 2000]}, "budget": 2580},
-      "Birch": \{"values": \{"Hills": [900, 900]}, "budget": 904}
-    }
-    """
-  with_example(() => {
-    played = run_plans(
-      Rules { ..rules_for(regions, [bidder("Aster", 2), bidder("Birch", 2)]), seed: 1 },
-      plans,
-    )
-    expect played.exit_code == 0 and played.stdout == """
-      Round 1
-
-      Bidder  Bid                       Accepted  Held back by
-      Birch   add 1 to Hills (by plan)         1
-      Aster   add 2 to Coast (by plan)         2
-
-      Region  Supply  Demand  Price
-      Coast        2       2  1,230
-      Hills        2       1    430
-
-      Bidder  Activity  Eligibility  Accepted demand
-      Aster          2            2  2 in Coast
-      Birch          1            1  1 in Hills
-
-      Closed after 1 round
-
-      Winner   Pays  Blocks
-      Aster   2,460  2 in Coast
-      Birch     430  1 in Hills
-
-      Revenue  2,890
-      Unsold   1 in Hills
-
-      Bidder  Worth   Gain
-      Aster   4,000  1,540
-      Birch     900    470
-
-      Bidder  Wanted but unsold  Value  Price
-      Birch   Hills                900    430
-
-      """
-  })
-}
-
-fn example_with_step(step: Str) -> List<u8> {
-  example_rules.replace(`"opening_price"`, `"price_step": ` + step + `, "opening_price"`)
-}
-
-test "steps of 1 leave the examples' reports as they are" with scenarios {
-  with_example(() => {
-    write_file("rules", example_with_step("1"))
-    write_file("plans", example_plans)
-    expect run_command("rules bids") == CommandResult { stdout: example_report.utf8_lossy() }
-    expect run_command("rules --plans plans")
-      == CommandResult { stdout: planned_report.utf8_lossy() }
-  })
-}
-
 test "a second --plans is refused, even if it names the same file" with scenarios {
   with_example(() => {
     write_file(

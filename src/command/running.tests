@@ -101,9 +101,11 @@ fn cells_of(line: Str) -> List<Text> {
   line.split_text("  ").filter(cell => not cell.is_blank()).map(cell => "{cell.trim()}")
 }
 
-// The rows of one round's bids: bidder, bid, blocks accepted, and what held it back.
-pub fn bids_in(round: Int, report: Str) -> List<Text> {
+// The part of a report that's about one round.
+pub fn round_in(round: Int, report: Str) -> Str {
   (_, rest) = report.cut_text("Round {round}\n\n")
-  (own, _) = (rest else panic("the round was played")).cut_text("Round {round + 1}\n")
-  rows_under("Bid", own)
+  (rest else panic("the round was played")).cut_text("Round {round + 1}\n").0
 }
+
+// The rows of one round's bids: bidder, bid, blocks accepted, and what held it back.
+pub fn bids_in(round: Int, report: Str) -> List<Text> { rows_under("Bid", round_in(round, report)) }
