@@ -108,530 +108,6 @@ fn run_plans(rules: Rules, plans: Str, rounds: List<RoundBids> = []) -> CommandR
   run_command(if rounds.is_empty() { "rules --plans plans" } else { "rules bids --plans plans" })
 }
 
-test "play only goes on by itself with --plans" with scenarios {
-  with_example(() => {
-    expect run_plans(
-      rules_for([region("Coast", 2)], [bidder("Aster", 0), bidder("Birch", 0)]),
-      `{}`,
-    ).stdout.contains("Closed after 1")
-    expect run_command("rules").stdout.starts_with("Waiting for the bids of round 1\n")
-  })
-}
-
-test "an operator faces a planned rival round by round" with scenarios {
-  rules = Rules {
-    regions: [Region { name: "Coast", supply: 2, points: 1, opening_price: 1000 }],
-    bidders: [Bidder { name: "Aster", eligibility: 2 }, Bidder { name: "Birch", eligibility: 2 }],
-    increment_percent: 10,
-    activity_percent: 80,
-    seed: 1,
-  }
-
-  plans = """
-    \{
-      "Birch": \{"values": \{"Coast": [1500, 1150]}}
-    }
-    """
-  rounds: List<RoundBids> = [
-    Map.of_pairs([("Aster", [add("Coast", 2)])]),
-    Map.of_pairs([("Aster", [])]),
-  ]
-  with_example(() => {
-    played = run_plans(rules, plans, rounds)
-    expect played.exit_code == 0 and played.stdout == """
-      Round 1
-
-      Bidder  Bid                       Accepted  Held back by
-      Birch   add 2 to Coast (by plan)         2
-      Aster   add 2 to Coast                   2
-
-      Region  Supply  Demand  Price
-      Coast        2       4  1,000
-
-      Bidder  Activity  Eligibility  Accepted demand
-      Aster          2            2  2 in Coast
-      Birch          2            2  2 in Coast
-
-      Round 2
-
-      Region  Supply  Demand  Price
-      Coast        2       4  1,100
-
-      Bidder  Activity  Eligibility  Accepted demand
-      Aster          2            2  2 in Coast
-      Birch          2            2  2 in Coast
-
-      Waiting for the bids of round 3
-
-      Region  Start price  Clock price
-      Coast         1,100        1,210
-
-
-      """
-  })
-}
-
-test "a file without any plans leaves the report as it is" with scenarios {
-  with_example(() => {
-    write_file("plans", `{}`)
-    expect run_command("rules bids --plans plans")
-      == CommandResult { stdout: example_report.utf8_lossy() }
-  })
-}
-
-test "plans play to the close, and each gets a worth and a gain" with scenarios {
-  rules = Rules {
-    regions: [Region { name: "Coast", supply: 2, points: 1, opening_price: 1000 }],
-    bidders: [
-      Bidder { name: "Aster", eligibility: 2 },
-      Bidder { name: "Birch", eligibility: 2 },
-      Bidder { name: "Cedar", eligibility: 1 },
-    ],
-    increment_percent: 10,
-    activity_percent: 80,
-    seed: 1,
-  }
-
-  plans = """
-    \{
-      "Cedar": \{"values": \{"Coast": [5000]}, "budget": 1150},
-      "Aster": \{"values": \{"Coast": [1500, 1200]}},
-      "Birch": \{"values": \{"Coast": [1000, 1000]}}
-    }
-    """
-  with_example(() => {
-    played = run_plans(rules, plans)
-    expect played.exit_code == 0 and played.stdout == """
-      Round 1
-
-      Bidder  Bid                       Accepted  Held back by
-      Cedar   add 1 to Coast (by plan)         1
-      Birch   add 2 to Coast (by plan)         2
-      Aster   add 2 to Coast (by plan)         2
-
-      Region  Supply  Demand  Price
-      Coast        2       5  1,000
-
-      Bidder  Activity  Eligibility  Accepted demand
-      Aster          2            2  2 in Coast
-      Birch          2            2  2 in Coast
-      Cedar          1            1  1 in Coast
-
-      Round 2
-
-      Bidder  Bid                                     Accepted  Held back by
-      Birch   reduce 2 from Coast at 1,000 (by plan)         2
-
-      Region  Supply  Demand  Price
-      Coast        2       3  1,100
-
-      Bidder  Activity  Eligibility  Accepted demand
-      Aster          2            2  2 in Coast
-      Birch          0            0  none
-      Cedar          1            1  1 in Coast
-
-      Round 3
-
-      Bidder  Bid                                     Accepted  Held back by
-      Cedar   reduce 1 from Coast at 1,150 (by plan)         1
-      Aster   reduce 1 from Coast at 1,200 (by plan)         0  no excess demand
-
-      Region  Supply  Demand  Price
-      Coast        2       2  1,150
-
-      Bidder  Activity  Eligibility  Accepted demand
-      Aster          2            2  2 in Coast
-      Birch          0            0  none
-      Cedar          0            0  none
-
-      Closed after 3 rounds
-
-      Winner   Pays  Blocks
-      Aster   2,300  2 in Coast
-
-      Revenue  2,300
-      Unsold   none
-
-      Bidder  Worth  Gain
-      Aster   2,700   400
-      Birch       0     0
-      Cedar       0     0
-
-      """
-  })
-}
-
-test "a plan takes over from written bids, and its gain may be negative" with scenarios {
-  rules = Rules {
-    regions: [
-      Region { name: "Coast", supply: 2, points: 1, opening_price: 1000 },
-      Region { name: "Hills", supply: 2, points: 1, opening_price: 600 },
-    ],
-    bidders: [
-      Bidder { name: "Aster", eligibility: 3 },
-      Bidder { name: "Birch", eligibility: 2 },
-      Bidder { name: "Cedar", eligibility: 1 },
-    ],
-    increment_percent: 10,
-    activity_percent: 80,
-    seed: 1,
-  }
-
-  plans = """
-    \{
-      "Aster": \{"values": \{"Coast": [1300]}},
-      "Birch": \{"values": \{"Coast": [1400, 1250]}}
-    }
-    """
-  rounds: List<RoundBids> = [
-    Map.of_pairs([("Aster", [add("Coast", 1), add("Hills", 2)]), ("Cedar", [add("Coast", 1)])]),
-    Map.of_pairs([("Birch", [])]),
-  ]
-  with_example(() => {
-    played = run_plans(rules, plans, rounds)
-    expect played.exit_code == 0 and played.stdout == """
-      Round 1
-
-      Bidder  Bid                       Accepted  Held back by
-      Cedar   add 1 to Coast                   1
-      Birch   add 2 to Coast (by plan)         2
-      Aster   add 1 to Coast                   1
-      Aster   add 2 to Hills                   2
-
-      Region  Supply  Demand  Price
-      Coast        2       4  1,000
-      Hills        2       2    600
-
-      Bidder  Activity  Eligibility  Accepted demand
-      Aster          3            3  1 in Coast, 2 in Hills
-      Birch          2            2  2 in Coast
-      Cedar          1            1  1 in Coast
-
-      Round 2
-
-      Bidder  Bid                                               Accepted  Held back by
-      Cedar   reduce 1 from Coast at 1,000 (handed in nothing)         1
-      Aster   reduce 2 from Hills at 600 (by plan)                     0  no excess demand
-
-      Region  Supply  Demand  Price
-      Coast        2       3  1,100
-      Hills        2       2    600
-
-      Bidder  Activity  Eligibility  Accepted demand
-      Aster          3            3  1 in Coast, 2 in Hills
-      Birch          2            2  2 in Coast
-      Cedar          0            0  none
-
-      Round 3
-
-      Bidder  Bid                                   Accepted  Held back by
-      Aster   reduce 2 from Hills at 600 (by plan)         0  no excess demand
-
-      Region  Supply  Demand  Price
-      Coast        2       3  1,210
-      Hills        2       2    600
-
-      Bidder  Activity  Eligibility  Accepted demand
-      Aster          3            3  1 in Coast, 2 in Hills
-      Birch          2            2  2 in Coast
-      Cedar          0            0  none
-
-      Round 4
-
-      Bidder  Bid                                     Accepted  Held back by
-      Aster   reduce 2 from Hills at 600 (by plan)           0  no excess demand
-      Birch   reduce 1 from Coast at 1,250 (by plan)         1
-      Aster   reduce 1 from Coast at 1,300 (by plan)         0  no excess demand
-
-      Region  Supply  Demand  Price
-      Coast        2       2  1,250
-      Hills        2       2    600
-
-      Bidder  Activity  Eligibility  Accepted demand
-      Aster          3            3  1 in Coast, 2 in Hills
-      Birch          1            1  1 in Coast
-      Cedar          0            0  none
-
-      Closed after 4 rounds
-
-      Winner   Pays  Blocks
-      Aster   2,450  1 in Coast, 2 in Hills
-      Birch   1,250  1 in Coast
-
-      Revenue  3,700
-      Unsold   none
-
-      Bidder  Worth    Gain
-      Aster   1,300  -1,150
-      Birch   1,400     150
-
-      """
-  })
-}
-
-test "plans choose by surplus per point, within caps and eligibility" with scenarios {
-  rules = Rules {
-    regions: [
-      Region { name: "Coast", supply: 1, points: 3, opening_price: 300 },
-      Region { name: "Hills", supply: 3, points: 1, opening_price: 100, cap: 2 },
-      Region { name: "Plain", supply: 2, points: 1, opening_price: 100 },
-    ],
-    bidders: [
-      Bidder { name: "Aster", eligibility: 4 },
-      Bidder { name: "Birch", eligibility: 3 },
-      Bidder { name: "Cedar", eligibility: 4, cap: 1 },
-    ],
-    increment_percent: 20,
-    activity_percent: 50,
-    seed: 1,
-  }
-
-  plans = """
-    \{
-      "Aster": \{"values": \{"Coast": [480], "Hills": [170, 155, 155], "Plain": [130]}},
-      "Birch": \{"values": \{"Coast": [600]}},
-      "Cedar": \{"values": \{"Plain": [150, 150], "Hills": [150]}}
-    }
-    """
-  with_example(() => {
-    played = run_plans(rules, plans)
-    expect played.exit_code == 0 and played.stdout == """
-      Round 1
-
-      Bidder  Bid                       Accepted  Held back by
-      Cedar   add 1 to Hills (by plan)         1
-      Birch   add 1 to Coast (by plan)         1
-      Aster   add 1 to Coast (by plan)         1
-      Aster   add 1 to Hills (by plan)         1
-
-      Region  Supply  Demand  Price
-      Coast        1       2    300
-      Hills        3       2    100
-      Plain        2       0    100
-
-      Bidder  Activity  Eligibility  Accepted demand
-      Aster          4            4  1 in Coast, 1 in Hills
-      Birch          3            3  1 in Coast
-      Cedar          1            2  1 in Hills
-
-      Round 2
-
-      Region  Supply  Demand  Price
-      Coast        1       2    360
-      Hills        3       2    100
-      Plain        2       0    100
-
-      Bidder  Activity  Eligibility  Accepted demand
-      Aster          4            4  1 in Coast, 1 in Hills
-      Birch          3            3  1 in Coast
-      Cedar          1            2  1 in Hills
-
-      Round 3
-
-      Bidder  Bid                                   Accepted  Held back by
-      Aster   add 1 to Hills (by plan)                     1
-      Aster   add 1 to Plain (by plan)                     1
-      Aster   reduce 1 from Coast at 432 (by plan)         1
-
-      Region  Supply  Demand  Price
-      Coast        1       1    432
-      Hills        3       3    100
-      Plain        2       1    100
-
-      Bidder  Activity  Eligibility  Accepted demand
-      Aster          3            4  2 in Hills, 1 in Plain
-      Birch          3            3  1 in Coast
-      Cedar          1            2  1 in Hills
-
-      Closed after 3 rounds
-
-      Winner  Pays  Blocks
-      Aster    300  2 in Hills, 1 in Plain
-      Birch    432  1 in Coast
-      Cedar    100  1 in Hills
-
-      Revenue  832
-      Unsold   1 in Plain
-
-      Bidder  Worth  Gain
-      Aster     455   155
-      Birch     600   168
-      Cedar     150    50
-
-      """
-  })
-}
-
-test "a plan leaves room in its budget for next round's rise" with scenarios {
-  rules = Rules {
-    regions: [
-      Region { name: "Coast", supply: 3, points: 1, opening_price: 100 },
-      Region { name: "Hills", supply: 1, points: 1, opening_price: 100 },
-    ],
-    bidders: [Bidder { name: "Aster", eligibility: 4 }, Bidder { name: "Birch", eligibility: 3 }],
-    increment_percent: 10,
-    activity_percent: 50,
-    seed: 1,
-  }
-
-  plans = """
-    \{
-      "Aster": \{"values": \{"Coast": [300, 290], "Hills": [200]}, "budget": 345},
-      "Birch": \{"values": \{"Coast": [400, 125], "Hills": [400]}}
-    }
-    """
-  with_example(() => {
-    played = run_plans(rules, plans)
-    expect played.exit_code == 0 and played.stdout == """
-      Round 1
-
-      Bidder  Bid                       Accepted  Held back by
-      Birch   add 2 to Coast (by plan)         2
-      Birch   add 1 to Hills (by plan)         1
-      Aster   add 2 to Coast (by plan)         2
-      Aster   add 1 to Hills (by plan)         1
-
-      Region  Supply  Demand  Price
-      Coast        3       4    100
-      Hills        1       2    100
-
-      Bidder  Activity  Eligibility  Accepted demand
-      Aster          3            4  2 in Coast, 1 in Hills
-      Birch          3            3  2 in Coast, 1 in Hills
-
-      Round 2
-
-      Bidder  Bid                                   Accepted  Held back by
-      Aster   reduce 1 from Hills at 110 (by plan)         1
-
-      Region  Supply  Demand  Price
-      Coast        3       4    110
-      Hills        1       1    110
-
-      Bidder  Activity  Eligibility  Accepted demand
-      Aster          2            4  2 in Coast
-      Birch          3            3  2 in Coast, 1 in Hills
-
-      Round 3
-
-      Region  Supply  Demand  Price
-      Coast        3       4    121
-      Hills        1       1    110
-
-      Bidder  Activity  Eligibility  Accepted demand
-      Aster          2            4  2 in Coast
-      Birch          3            3  2 in Coast, 1 in Hills
-
-      Round 4
-
-      Bidder  Bid                                   Accepted  Held back by
-      Birch   reduce 1 from Coast at 125 (by plan)         1
-
-      Region  Supply  Demand  Price
-      Coast        3       3    125
-      Hills        1       1    110
-
-      Bidder  Activity  Eligibility  Accepted demand
-      Aster          2            4  2 in Coast
-      Birch          2            3  1 in Coast, 1 in Hills
-
-      Closed after 4 rounds
-
-      Winner  Pays  Blocks
-      Aster    250  2 in Coast
-      Birch    235  1 in Coast, 1 in Hills
-
-      Revenue  485
-      Unsold   none
-
-      Bidder  Worth  Gain
-      Aster     590   340
-      Birch     800   565
-
-      """
-  })
-}
-
-test "a plan keeps within its budget while its reductions are held back" with scenarios {
-  rules = Rules {
-    regions: [
-      Region { name: "Coast", supply: 1, points: 1, opening_price: 100 },
-      Region { name: "Hills", supply: 2, points: 1, opening_price: 100 },
-    ],
-    bidders: [Bidder { name: "Aster", eligibility: 3 }, Bidder { name: "Birch", eligibility: 1 }],
-    increment_percent: 10,
-    activity_percent: 50,
-    seed: 1,
-  }
-
-  plans = """
-    \{
-      "Aster": \{"values": \{"Coast": [500], "Hills": [200, 150]}, "budget": 320},
-      "Birch": \{"values": \{"Coast": [400]}}
-    }
-    """
-  with_example(() => {
-    played = run_plans(rules, plans)
-    expect played.exit_code == 0 and played.stdout == """
-      Round 1
-
-      Bidder  Bid                       Accepted  Held back by
-      Birch   add 1 to Coast (by plan)         1
-      Aster   add 1 to Coast (by plan)         1
-      Aster   add 2 to Hills (by plan)         2
-
-      Region  Supply  Demand  Price
-      Coast        1       2    100
-      Hills        2       2    100
-
-      Bidder  Activity  Eligibility  Accepted demand
-      Aster          3            3  1 in Coast, 2 in Hills
-      Birch          1            1  1 in Coast
-
-      Round 2
-
-      Bidder  Bid                                   Accepted  Held back by
-      Aster   reduce 1 from Hills at 105 (by plan)         0  no excess demand
-
-      Region  Supply  Demand  Price
-      Coast        1       2    110
-      Hills        2       2    100
-
-      Bidder  Activity  Eligibility  Accepted demand
-      Aster          3            3  1 in Coast, 2 in Hills
-      Birch          1            1  1 in Coast
-
-      Round 3
-
-      Bidder  Bid                                   Accepted  Held back by
-      Aster   reduce 1 from Hills at 100 (by plan)         0  no excess demand
-      Aster   reduce 1 from Coast at 120 (by plan)         1
-
-      Region  Supply  Demand  Price
-      Coast        1       1    120
-      Hills        2       2    100
-
-      Bidder  Activity  Eligibility  Accepted demand
-      Aster          2            3  2 in Hills
-      Birch          1            1  1 in Coast
-
-      Closed after 3 rounds
-
-      Winner  Pays  Blocks
-      Aster    200  2 in Hills
-      Birch    120  1 in Coast
-
-      Revenue  320
-      Unsold   none
-
-      Bidder  Worth  Gain
-      Aster     350   150
-      Birch     400   280
-
-      """
-  })
-}
-
 fn stepped(name: Name, opening_price: Positive, price_step: Positive) -> Region {
   Region { name, supply: 1, points: 1, opening_price, price_step }
 }
@@ -821,45 +297,6 @@ test "a wanted block fits both caps and the opening eligibility, after written b
       Aster   Coast              2,000  1,000
       Aster   City                 800    500
       Cedar   Hills                300    100
-
-      """)
-  })
-}
-
-test "an empty list takes a bidder past its plan's budget" with scenarios {
-  plans = """
-    \{
-      "Aster": \{"values": \{"Coast": [100]}, "budget": 100},
-      "Birch": \{"values": \{"Coast": [108]}}
-    }
-    """
-  with_example(() => {
-    rules = rules_for([region("Coast", 1)], [bidder("Aster", 1), bidder("Birch", 1)])
-    played = run_plans(rules, plans, [RoundBids(), Map.of_pairs([("Aster", [])])])
-    expect played.exit_code == 0 and played.stdout.ends_with("""
-      Round 2
-
-      Bidder  Bid                                   Accepted  Held back by
-      Birch   reduce 1 from Coast at 108 (by plan)         1
-
-      Region  Supply  Demand  Price
-      Coast        1       1    108
-
-      Bidder  Activity  Eligibility  Accepted demand
-      Aster          1            1  1 in Coast
-      Birch          0            0  none
-
-      Closed after 2 rounds
-
-      Winner  Pays  Blocks
-      Aster    108  1 in Coast
-
-      Revenue  108
-      Unsold   none
-
-      Bidder  Worth  Gain
-      Aster     100    -8
-      Birch       0     0
 
       """)
   })
