@@ -9,6 +9,10 @@ from harness import bidder, play, region, rules_for
 region_count, bidder_count, supply, increment = map(int, sys.argv[1:] or (400, 60, 14, 10))
 rng = random.Random(1)
 regions = [region(f"region{at}", supply, 1 + at % 5, 1000) for at in range(region_count)]
+
+# These open so high that most plans pass them over at first, and then their step puts them out of
+# reach. So they have blocks that are wanted but unsold.
+regions += [region(f"remote{at}", supply, 4**at, 45_000, price_step=100_000) for at in range(7)]
 bidders = [
     bidder(f"bidder{at}", rng.randint(1, 3 * supply) * region_count) for at in range(bidder_count)
 ]
@@ -67,4 +71,5 @@ for terms in bidders:
         if value >= price and it["points"] <= spare and is_in_budget:
             rows.append([terms["name"], name, f"{value:,}", f"{price:,}"])
 assert [row.split() for table in wanted for row in table.splitlines()[1:]] == rows
+assert rows or sys.argv[1:], "at the default size, some blocks have to be wanted but unsold"
 print(f"{len(rows)} blocks were wanted but unsold")
