@@ -6,7 +6,7 @@ import ./bids { Bid }
 import ./helpers { add, reduce, switch }
 import ./plans { Plan, Plans }
 import ./rehearsal { Rehearsal }
-import ./report { ending_text, round_text, scores_text }
+import ./report { ending_text, round_text }
 import ./rules { Bidder, Count, Positive, Region, Rules, RulesError, max_supply }
 
 const quintillion = 1_000_000_000_000_000_000
@@ -107,21 +107,23 @@ type Ending = rules_refused | prices_too_high | still_open | closed_at_once | cl
 // Adds the size of each switch that was played to `switched`.
 fn play_out(seed: Int, edit switched: List<Int>) -> Ending {
   var rng = random.new(seed)
-  var auction = Auction.new(random_rules(edit rng)) catch _ { return :rules_refused }
-  while auction.rounds_played < 8 and not auction.is_closed {
-    played = auction.play(random_round(edit rng, auction)) catch problem {
+  var rehearsal = Rehearsal.new(random_rules(edit rng), Plans()) catch _ { return :rules_refused }
+  while rehearsal.auction.rounds_played < 8 and not rehearsal.auction.is_closed {
+    played = rehearsal.play(random_round(edit rng, rehearsal.auction)) catch problem {
       expect problem == RoundError.prices_too_high
       return :prices_too_high
     }
 
-    for order in played.orders {
+    for order in played.report.orders {
       if order.move.from is not none and order.move.to is not none { switched.push(order.blocks) }
     }
 
-    expect round_text(auction.rules, played).starts_with("Round {auction.rounds_played}\n")
+    text = round_text(rehearsal.auction.rules, played)
+    expect text.starts_with("Round {rehearsal.auction.rounds_played}\n")
   }
 
-  expect ending_text(auction).starts_with(if auction.is_closed { "Closed" } else { "Waiting" })
+  auction = rehearsal.auction
+  expect ending_text(rehearsal).starts_with(if auction.is_closed { "Closed" } else { "Waiting" })
   if not auction.is_closed { return :still_open }
   if auction.rounds_played == 1 { :closed_at_once } else { :closed_later }
 }
@@ -176,7 +178,7 @@ fn plan_out(seed: Int) -> Ending {
   }
 
   outcome = rehearsal.auction.outcome() else return :still_open
-  expect scores_text(rehearsal).starts_with("\nBidder ")
+  expect ending_text(rehearsal).contains("\n\nBidder ")
   if not is_written {
     expect (rehearsal.scores() else []).all(score => score.gain >= 0)
     expect outcome.winners.all(

@@ -56,9 +56,9 @@ fn run() {
     after cli.read<Options>(_, _, _, _, _) returned _ { play_rounds returned _ }
   }
 
-  // The outcome is that of the auction that played them.
-  claim before report.ending_text(auction) {
-    any play_rounds(rehearsal, _, _) returned _ { identical(auction, rehearsal.auction) }
+  // The outcome is that of the rehearsal that played them.
+  claim before report.ending_text(reported) {
+    any play_rounds(rehearsal, _, _) returned _ { identical(reported, rehearsal) }
   }
 
   // The help is written here, so that losing it has the same exit code as losing a report.
@@ -83,7 +83,7 @@ fn run() {
     fail Failure.refused("round {rehearsal.auction.rounds_played + 1}: {e}")
   }
 
-  io.write_stdout(report.ending_text(rehearsal.auction) + report.scores_text(rehearsal))
+  io.write_stdout(report.ending_text(rehearsal))
 }
 
 // Plays and prints the written rounds, and then with `plays_on`, those that plans can play alone.
@@ -122,11 +122,9 @@ fn play_rounds(edit rehearsal: Rehearsal, rounds: [RoundBids], plays_on: Bool) {
 }
 
 fn print_round(rules: Rules, played: PlayedRound) {
-  claim if succeeds {
-    io.printed() == report.round_text(rules, played.report, played.by_plan).bytes
-  }
+  claim if succeeds { io.printed() == report.round_text(rules, played).bytes }
 
-  io.write_stdout(report.round_text(rules, played.report, played.by_plan))
+  io.write_stdout(report.round_text(rules, played))
 }
 
 fn report_error(exit_code: u8, message: Str) -> u8 {

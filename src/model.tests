@@ -7,7 +7,7 @@ import ./helpers { add, reduce, switch }
 import ./orders { Order }
 import ./plans { Plan, Plans }
 import ./rehearsal { Rehearsal }
-import ./report { scores_text }
+import ./report { ending_text }
 import ./rules { Bidder, Positive, Region, Rules }
 
 // Regions go by name here. "" stands for none.
@@ -420,7 +420,7 @@ fn Model.wanted_rows(self, plans: Plans) -> List<Text> {
 }
 
 fn printed_wanted_rows(rehearsal: Rehearsal) -> List<Text> {
-  text = scores_text(rehearsal)
+  text = ending_text(rehearsal)
   (_, some(rows)) = text.cut_text("Wanted but unsold  Value  Price\n") else return []
   expect not rows.is_empty()
   rows.lines().map(row => row.words().list().join(" "))

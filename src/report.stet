@@ -1,20 +1,21 @@
 // Writes an auction's progress for people to read. Names only appear in tables, which make any
 // control characters in them harmless.
 import unicode
-import ./auction { Auction, Outcome, RoundReport }
+import ./auction { Auction, Outcome }
 import ./book { Limit }
 import ./orders { Order }
-import ./rehearsal { Rehearsal }
+import ./rehearsal { PlayedRound, Rehearsal }
 import ./rules { Count, Rules }
 
-// `by_plan` lists the bidders whose plans bid for them.
-pub fn round_text(rules: Rules, report: RoundReport, by_plan: Set<Size> = Set()) -> Text {
+// One round, with a blank line after it.
+pub fn round_text(rules: Rules, played: PlayedRound) -> Text {
+  report = played.report
   bids = section(
     ["Bidder", "Bid", "Accepted", "Held back by"],
     [:left, :left, :right],
     report.orders.map(order => [
       rules.bidders[order.move.bidder].name,
-      describe_order(rules, order, by_plan.has(order.move.bidder)),
+      describe_order(rules, order, played.by_plan.has(order.move.bidder)),
       "{order.accepted}",
       if order.obstacle is some(limit) { describe_limit(limit) } else { "" },
     ]),
@@ -42,16 +43,23 @@ pub fn round_text(rules: Rules, report: RoundReport, by_plan: Set<Size> = Set())
     ]),
   )
 
-  "Round {report.number}\n\n{bids}{regions}{bidders}"
+  paragraphs(["Round {report.number}\n", bids, regions, bidders]) + "\n"
 }
 
-// The outcome of a closed auction, or the prices to bid at in an open one.
-pub fn ending_text(auction: Auction) -> Text {
-  if auction.outcome() is some(outcome) {
-    rounds = auction.rounds_played.with_noun("round", "rounds")
-    return "Closed after {rounds}\n\n{outcome_text(auction.rules, outcome)}"
-  }
+// The outcome of a closed auction and how its plans did, or the prices to bid at in an open one.
+pub fn ending_text(rehearsal: Rehearsal) -> Text {
+  auction = rehearsal.auction
+  outcome = auction.outcome() else return waiting_text(auction)
+  paragraphs([
+    "Closed after {auction.rounds_played.with_noun("round", "rounds")}\n",
+    winners_table(auction.rules, outcome),
+    totals_table(auction.rules, outcome),
+    scores_table(rehearsal),
+    wanted_table(rehearsal),
+  ])
+}
 
+fn waiting_text(auction: Auction) -> Text {
   ranges = section(
     ["Region", "Start price", "Clock price"],
     [:left, :right, :right],
@@ -62,67 +70,66 @@ pub fn ending_text(auction: Auction) -> Text {
     ]),
   )
 
-  "Waiting for the bids of round {auction.rounds_played + 1}\n\n{ranges}"
+  paragraphs(["Waiting for the bids of round {auction.rounds_played + 1}\n", ranges]) + "\n"
 }
 
-fn outcome_text(rules: Rules, outcome: Outcome) -> Text {
-  winners = section(["Winner", "Pays", "Blocks"], [:left, :right], outcome.winners.map(winner => [
+fn winners_table(rules: Rules, outcome: Outcome) -> Text {
+  section(["Winner", "Pays", "Blocks"], [:left, :right], outcome.winners.map(winner => [
     rules.bidders[winner.bidder].name,
     winner.payment.with_commas(),
     describe_blocks(rules, winner.held),
   ]))
+}
 
-  totals = unicode.format_table(
+fn totals_table(rules: Rules, outcome: Outcome) -> Text {
+  unicode.format_table(
     [
       ["Revenue", outcome.winners.sum(winner => winner.payment).with_commas()],
       ["Unsold", describe_blocks(rules, outcome.unsold)],
     ],
     [],
   )
-
-  winners + totals
 }
 
-// The tables of how the plans did, each after a blank line, or nothing if there are no plans or the
-// auction is still open.
-pub fn scores_text(rehearsal: Rehearsal) -> Text {
+fn scores_table(rehearsal: Rehearsal) -> Text {
   scores = rehearsal.scores() else return ""
-  if scores.is_empty() { return "" }
-
-  var lines: List<List<Text>> = [["Bidder", "Worth", "Gain"]]
-  for score in scores {
-    name = rehearsal.auction.rules.bidders[score.bidder].name
-    lines.push([name, score.worth.with_commas(), score.gain.with_commas()])
-  }
-
-  "\n" + unicode.format_table(lines, [:left, :right, :right]) + wanted_text(rehearsal)
+  section(["Bidder", "Worth", "Gain"], [:left, :right, :right], scores.map(score => [
+    rehearsal.auction.rules.bidders[score.bidder].name,
+    score.worth.with_commas(),
+    score.gain.with_commas(),
+  ]))
 }
 
-fn wanted_text(rehearsal: Rehearsal) -> Text {
-  rows = rehearsal.wanted_but_unsold() else return ""
-  if rows.is_empty() { return "" }
-
-  rules = rehearsal.auction.rules
-  var lines: List<List<Text>> = [["Bidder", "Wanted but unsold", "Value", "Price"]]
-  for row in rows {
-    lines.push([
-      rules.bidders[row.bidder].name,
-      rules.regions[row.region].name,
-      row.value.with_commas(),
-      row.price.with_commas(),
-    ])
-  }
-
-  "\n" + unicode.format_table(lines, [:left, :left, :right, :right])
+fn wanted_table(rehearsal: Rehearsal) -> Text {
+  wanted = rehearsal.wanted_but_unsold() else return ""
+  section(
+    ["Bidder", "Wanted but unsold", "Value", "Price"],
+    [:left, :left, :right, :right],
+    wanted.map(block => [
+      rehearsal.auction.rules.bidders[block.bidder].name,
+      rehearsal.auction.rules.regions[block.region].name,
+      block.value.with_commas(),
+      block.price.with_commas(),
+    ]),
+  )
 }
 
-// A table and a blank line, or nothing if it has no rows.
-fn section(take headings: List<Text>, alignments: [unicode.Align], rows: [List<Text>]) -> Text {
+// A table with headings, or nothing if it has no rows.
+fn section(
+  take headings: List<Text>,
+  alignments: [unicode.Align],
+  take rows: List<List<Text>>,
+) -> Text {
   if rows.is_empty() { return "" }
 
-  var lines: List<List<Text>> = [headings]
-  lines.extend(rows)
-  unicode.format_table(lines, alignments) + "\n"
+  rows.insert(0, headings)
+  unicode.format_table(rows, alignments)
+}
+
+// The parts that aren't empty, with a blank line between each and the next.
+fn paragraphs(take parts: List<Text>) -> Text {
+  parts.retain(text => not text.is_empty())
+  parts.join("\n")
 }
 
 fn describe_order(rules: Rules, order: Order, is_by_plan: Bool) -> Text {

@@ -1,6 +1,5 @@
 import ./auction { RoundBids }
-import ./helpers { add }
-import ./rules { Bidder, Region }
+import ./helpers { add, bidder, region, rules_for }
 
 test describe_limit {
   :supply      => "no excess demand"
@@ -9,26 +8,23 @@ test describe_limit {
   :eligibility => "eligibility"
 }
 
-fn new_auction() -> Auction {
-  Auction.new(Rules {
-    regions: [
-      Region { name: "north", supply: 5, points: 1, opening_price: 1000 },
-      Region { name: "south", supply: 4, points: 1, opening_price: 50 },
-    ],
-    bidders: ["ann", "bo", "cy", "di", "ed"].map(name => Bidder { name, eligibility: 3 }),
-    increment_percent: 10,
-    activity_percent: 80,
-  })
+fn new_rehearsal() -> Rehearsal {
+  rules = rules_for(
+    [region("north", 5, opening_price: 1000), region("south", 4, opening_price: 50)],
+    ["ann", "bo", "cy", "di", "ed"].map(name => bidder(name, 3)),
+  )
+
+  Rehearsal.new(rules, Map())
 }
 
 test "the outcome names each winner and no loser, with the revenue and what's unsold" {
-  var auction = new_auction(), bids = RoundBids()
+  var rehearsal = new_rehearsal(), bids = RoundBids()
   bids["bo"] = [add("north", 1)]
   bids["cy"] = [add("north", 1)]
   bids["di"] = [add("north", 2), add("south", 1)]
   bids["ed"] = [add("south", 1)]
-  _ = auction.play(bids)
-  expect ending_text(auction) == """
+  _ = rehearsal.play(bids)
+  expect ending_text(rehearsal) == """
     Closed after 1 round
 
     Winner   Pays  Blocks
@@ -44,10 +40,10 @@ test "the outcome names each winner and no loser, with the revenue and what's un
 }
 
 test "a table with no rows is left out" {
-  var auction = new_auction()
-  played = auction.play(Map())
-  expect round_text(auction.rules, played).starts_with("Round 1\n\nRegion ")
-  expect ending_text(auction) == """
+  var rehearsal = new_rehearsal()
+  played = rehearsal.play(Map())
+  expect round_text(rehearsal.auction.rules, played).starts_with("Round 1\n\nRegion ")
+  expect ending_text(rehearsal) == """
     Closed after 1 round
 
     Revenue  0
