@@ -10,15 +10,15 @@ import ./bids {
   Bid, BidError, Offer, Request, are_valid, change_asked, exit_orders, request_in_bid,
   request_in_order, requests_in, requests_in_silence, to_orders,
 }
-import ./book { Account, Book, held_in }
+import ./book { Account, Book, held_in, next_eligibility }
 import ./orders {
   Order, PriceRange, has_no_overtaking, has_room, is_sooner, is_stably_sorted, is_stopping_price,
   net_change, points_to_take, posted_prices, prices_are_fair, process, room_survives_sorting,
   sort_by_price, orders_have_room,
 }
 import ./rules {
-  Count, Positive, Price, Region, Rules, RulesError, clock_above, clock_price, next_eligibility,
-  total_covers_each, total_fits, total_for,
+  Count, Positive, Price, Region, Rules, RulesError, clock_above, clock_price, total_covers_each,
+  total_fits, total_for,
 }
 
 // Each bidder's bids for one round, under its name. An empty list keeps a bidder's demand as it is.

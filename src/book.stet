@@ -2,7 +2,7 @@
 // knows nothing of prices. Regions and bidders are numbered by their position in the rules.
 pub module
 
-import ./rules { Bidder, Count, Percent, Positive, Region, next_eligibility }
+import ./rules { Bidder, Count, Percent, Positive, Region }
 
 pub data Account {
   held: List<Count>,  // Its accepted demand in each region.
@@ -346,4 +346,22 @@ internal fn Book.apply_activity_rule(edit self, activity_percent: Percent) {
   for edit account in @accounts {
     account.eligibility = next_eligibility(account.eligibility, account.activity, activity_percent)
   }
+}
+
+// The eligibility that's left to a bidder whose accepted demand uses `activity` points.
+internal fn next_eligibility(
+  eligibility: Count,
+  activity: Count,
+  activity_percent: Percent,
+) -> Count {
+  spec is_active = activity * 100 >= eligibility * activity_percent
+
+  claim if is_active { result == eligibility } else { result < eligibility }
+  claim if not is_active { result == activity * 100 / activity_percent }
+
+  // A bidder never loses the right to what it already holds.
+  claim if activity <= eligibility { activity <= result }
+
+  // Rounding up would let a small bidder hold back for free.
+  Int(min(i128(eligibility), i128(activity) * 100 / activity_percent))
 }

@@ -61,3 +61,11 @@ test "the activity rule shrinks only those who hold back" {
   book.apply_activity_rule(50)
   expect book.accounts.map(account => account.eligibility) == [4, 4]
 }
+
+test "eligibility shrinks below the required activity, and is rounded down" {
+  expect next_eligibility(10, 10, 80) == 10
+  expect next_eligibility(10, 8, 80) == 10
+  expect next_eligibility(10, 7, 80) == 8
+  expect next_eligibility(4, 3, 80) == 3
+  expect next_eligibility(10, 0, 80) == 0
+}

@@ -367,22 +367,3 @@ pub spec fn Order.is_fairly_priced(self, prices: [Price]) -> Bool {
   asked = @price else return false
   (if @is_kept_in() { posted <= asked }) and (if @accepted > 0 { posted >= asked })
 }
-
-pub proof fn prices_are_fair(book: Book, orders: [Order], ranges: [PriceRange], prices: [Price]) {
-  require ranges.size == book.regions.size, prices.size == ranges.size
-  require is_in_price_order(orders), has_no_overtaking(orders)
-  require every order in orders { order.is_priced_in(ranges) }
-  require every order in orders {
-    if order.is_kept_in() { not book.supply_allows(order.move, 1) }
-  }
-
-  require every at, region in book.regions {
-    if book.demand[at] > region.supply {
-      prices[at] == ranges[at].clock
-    } else {
-      is_stopping_price(prices[at], at, orders, ranges[at].start)
-    }
-  }
-
-  claim every order in orders { order.is_fairly_priced(prices) }
-}

@@ -1,6 +1,8 @@
 // The terms of an auction, which are fixed before it opens.
 pub module
 
+part clock, totals, proofs/rules
+
 import json { Json }
 
 pub type Count = Int where it >= 0
@@ -109,117 +111,4 @@ fn first_repeat(names: [Name]) -> Text? {
   }
 
   none
-}
-
-// Whether the total for all blocks fits in an Int, given an amount per block for each region.
-internal fn total_fits(regions: [Region], per_block: [Positive]) -> Bool {
-  proved require per_block.size == regions.size
-  claim result == (total_for(regions, per_block) <= Int.max_value())
-
-  var total: i128 = 0
-  for at, region in regions {
-    invariant total == total_for(regions[..at], per_block) <= Int.max_value()
-
-    proof total_covers_first(regions, per_block, at + 1)
-    total += i128(region.supply) * per_block[at]
-    if total > Int.max_value() { return false }
-  }
-
-  true
-}
-
-pub spec fn total_for(regions: [Region], per_block: [Int]) -> Int {
-  range_list(0, regions.size)
-    .sum(at => (regions.get(at)?.supply else 0) * (per_block.get(at) else 0))
-}
-
-proof fn total_covers_first(regions: [Region], per_block: [Int], count: Int) {
-  require 0 <= count <= regions.size, every amount in per_block { amount >= 0 }
-  claim total_for(regions[..count], per_block) <= total_for(regions, per_block)
-
-  prove total_for(regions[..count], per_block)
-    == range_list(0, count).sum(at => (regions.get(at)?.supply else 0) * (per_block.get(at) else 0))
-}
-
-pub proof fn total_covers_each(regions: [Region], per_block: [Int]) {
-  require per_block.size == regions.size, every amount in per_block { amount >= 0 }
-  claim every amount in per_block { amount <= total_for(regions, per_block) }
-}
-
-// A price and one increment, rounded up to a whole unit.
-pub spec fn raised_once(price: Int, increment_percent: Int) -> Int {
-  (price * (100 + increment_percent)).ceil_div(100)
-}
-
-// The same for code, where the result may not fit in an Int.
-fn add_increment(price: Price, increment_percent: Positive) -> i128 {
-  price + (i128(price) * increment_percent + 99) / 100
-}
-
-// The clock price of a round that starts at `start`: one increment higher, to the nearest step.
-// Halfway rounds up. It's never less than the first step above `start`, or a coarse step would hold
-// a price still for ever, or lower it.
-pub spec fn clock_above(start: Int, increment_percent: Int, step: Positive) -> Int {
-  nearest = (2 * raised_once(start, increment_percent) + step) / (2 * step)
-  max(nearest, start / step + 1) * step
-}
-
-// The same for code, where the result may not fit in an Int.
-internal fn wide_clock_price(start: Price, increment_percent: Positive, step: Positive) -> i128 {
-  claim result == clock_above(start, increment_percent, step)
-
-  raised = add_increment(start, increment_percent)
-  if step == 1 { return raised }  // Plans call this for each block, and dividing is slow.
-
-  nearest = (raised + step / 2) / step
-  max(nearest, i128(start / step) + 1) * step
-}
-
-// The highest price of a round that starts at `start`, or none if it doesn't fit in an Int.
-internal fn clock_price(start: Price, increment_percent: Positive, step: Positive) -> Price? {
-  spec exact = clock_above(start, increment_percent, step)
-
-  claim if result is some(clock) { start < clock == exact } else { exact > Int.max_value() }
-
-  // It's a multiple of the step, and within half a step of one increment's rise. It's only higher
-  // than that if one step less would be no rise at all.
-  claim if result is some(clock) {
-    rounded_by = clock - raised_once(start, increment_percent)
-    clock % step == 0
-      and -step < 2 * rounded_by
-      and (2 * rounded_by <= step or clock - step <= start)
-  }
-
-  // With a step of 1, it's the increment, rounded up to a whole unit.
-  claim if step == 1 and result is some(clock) {
-    (clock - start - 1) * 100 < start * increment_percent <= (clock - start) * 100
-  }
-
-  clock = wide_clock_price(start, increment_percent, step)
-  if clock > Int.max_value() { none } else { Int(clock) }
-}
-
-// The clock prices of a round that starts at these prices, with one for each region.
-pub spec fn Rules.clocks_above(self, starts: [Price]) -> [Int] {
-  range_list(0, @regions.size).map(at => {
-    clock_above(starts.get(at) else 0, @increment_percent, @regions.get(at)?.price_step else 1)
-  })
-}
-
-// The eligibility that's left to a bidder whose accepted demand uses `activity` points.
-internal fn next_eligibility(
-  eligibility: Count,
-  activity: Count,
-  activity_percent: Percent,
-) -> Count {
-  spec is_active = activity * 100 >= eligibility * activity_percent
-
-  claim if is_active { result == eligibility } else { result < eligibility }
-  claim if not is_active { result == activity * 100 / activity_percent }
-
-  // A bidder never loses the right to what it already holds.
-  claim if activity <= eligibility { activity <= result }
-
-  // Rounding up would let a small bidder hold back for free.
-  Int(min(i128(eligibility), i128(activity) * 100 / activity_percent))
 }

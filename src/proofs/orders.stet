@@ -1,4 +1,5 @@
-// Why an order that has room in its bidder's account as a round begins keeps it all round.
+// Why an order that has room in its bidder's account as a round begins keeps it all round, and
+// why the prices that follow are fair.
 part of orders
 
 // Whatever an accepted block takes from an account, it no longer has to take.
@@ -66,4 +67,23 @@ spec fn Order.lacks_only_demand(self, book: Book) -> Bool {
 pub proof fn room_survives_sorting(orders: [Order], unsorted: [Order], book: Book) {
   require is_permutation(orders, unsorted), orders_have_room(unsorted, book)
   claim orders_have_room(orders, book)
+}
+
+pub proof fn prices_are_fair(book: Book, orders: [Order], ranges: [PriceRange], prices: [Price]) {
+  require ranges.size == book.regions.size, prices.size == ranges.size
+  require is_in_price_order(orders), has_no_overtaking(orders)
+  require every order in orders { order.is_priced_in(ranges) }
+  require every order in orders {
+    if order.is_kept_in() { not book.supply_allows(order.move, 1) }
+  }
+
+  require every at, region in book.regions {
+    if book.demand[at] > region.supply {
+      prices[at] == ranges[at].clock
+    } else {
+      is_stopping_price(prices[at], at, orders, ranges[at].start)
+    }
+  }
+
+  claim every order in orders { order.is_fairly_priced(prices) }
 }
