@@ -412,7 +412,7 @@ fn next_ranges(rules: Rules, prices: [Price]) -> List<PriceRange> {
 
   ranges = List.filled_by(prices.size, at => PriceRange {
     start: prices[at],
-    clock: clock_price(prices[at], rules.increment_percent, rules.regions[at].price_step)
+    clock: Price.of(clock_price(prices[at], rules.increment_percent, rules.regions[at].price_step))
       else fail RoundError.prices_too_high,
   })
 

@@ -2,7 +2,7 @@ test "the clock price is rounded up" {
   expect clock_price(100, 10, 1) == 110
   expect clock_price(101, 10, 1) == 112
   expect clock_price(1, 1, 1) == 2
-  expect clock_price(Int.max_value(), 1, 1) is none
+  expect Price.of(clock_price(Int.max_value(), 1, 1)) is none
 }
 
 test "the clock price then goes to the nearest step, and halfway rounds up" {
@@ -26,12 +26,12 @@ test "a step never keeps the clock price at the start price, or takes it lower" 
 
 test "it's the rounded clock price that has to fit in an Int" {
   quintillion = 1_000_000_000_000_000_000
-  expect clock_price(4 * quintillion, 135, 1) is none
+  expect Price.of(clock_price(4 * quintillion, 135, 1)) is none
   expect clock_price(4 * quintillion, 135, quintillion) == 9 * quintillion
   expect clock_price(4 * quintillion, 125, 1) == 9 * quintillion
-  expect clock_price(4 * quintillion, 125, 2 * quintillion) is none
+  expect Price.of(clock_price(4 * quintillion, 125, 2 * quintillion)) is none
 
   largest = Int.max_value()
   expect clock_price(1, 1, largest) == largest
-  expect clock_price(largest, each(1, largest), each(2, largest)) is none
+  expect Price.of(clock_price(largest, each(1, largest), each(2, largest))) is none
 }

@@ -8,7 +8,7 @@ import ./bids {
 import ./book { Account, holding_limit, is_under, is_within_limits, points_of }
 import ./orders { PriceRange }
 import ./plans { CheckedPlan }
-import ./rules { Count, Positive, Price, Region, Rules, wide_clock_price }
+import ./rules { Count, Positive, Price, Region, Rules, clock_price }
 
 // A plan's bids for the next round, region by region.
 internal fn plan_bids(
@@ -191,7 +191,7 @@ fn choose_blocks(
     blocks += 1
     points += region.points
     risk.raise(at, nth * clock)
-    next_round_cost += wide_clock_price(clock, rules.increment_percent, region.price_step)
+    next_round_cost += clock_price(clock, rules.increment_percent, region.price_step)
     next = Candidate { ..candidate, surplus: plan.value(at, nth + 1) - clock }
     candidates.push(next, (a, b) => a.is_before(b))
   }
