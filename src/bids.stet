@@ -1,7 +1,7 @@
 // What a bidder hands in for a round, and the checks that turn it into orders.
 pub module
 
-part requests, proofs/bids
+part specs/bids, proofs/bids
 
 import json { Json }
 import ./book { Account, Move, holding_limit, is_under, is_within_limits }

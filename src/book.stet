@@ -2,6 +2,8 @@
 // knows nothing of prices. Regions and bidders are numbered by their position in the rules.
 pub module
 
+part limits, needs, specs/book
+
 import ./rules { Bidder, Count, Percent, Positive, Region }
 
 pub data Account {
@@ -28,56 +30,9 @@ pub type Book {
 
   claim every account in @accounts { is_within_limits(account, @regions) }
 
-pub spec fn held_in(accounts: [Account], region: Int) -> Int {
-  accounts.sum(account => account.held.get(region) else 0)
-}
-
-pub spec fn points_of(held: [Count], regions: [Region]) -> Int {
-  range_list(0, regions.size).sum(at => points_at(held, regions, at))
-}
-
-spec fn points_at(held: [Count], regions: [Region], at: Int) -> Int {
-  if 0 <= at < held.size and at < regions.size { held[at] * regions[at].points } else { 0 }
-}
-
-pub spec fn is_under(amount: Int, cap: Count?) -> Bool {
-  if cap is some(most) { amount <= most } else { true }
-}
-
-pub spec fn is_within_limits(account: Account, regions: [Region]) -> Bool {
-  account.activity <= account.eligibility
-    and is_under(account.blocks, account.cap)
-    and every at, region in regions {
-      held = account.held.get(at) else 0
-      held <= region.supply and is_under(held, region.cap)
-    }
-}
-
 // Where a bidder's blocks go. An addition has no `from`, a reduction has no `to`, and a switch has
 // both.
 pub data Move { bidder: Size, from: Size?, to: Size? } where from != to
-
-// What a move changes its bidder's demand in a region by.
-pub spec fn change_in(region: Int, move: Move, blocks: Int) -> Int {
-  if move.to is some(to) and to == region {
-    blocks
-  } else if move.from is some(from) and from == region {
-    -blocks
-  } else {
-    0
-  }
-}
-
-// What can stop a move.
-pub type Limit = supply | region_cap | bidder_cap | eligibility
-
-// What a move may have to wait for. Some moves use it up, and others give it back.
-internal type Stock =
-  | excess(region: Size)
-  | points(bidder: Size)  // Those that additions can take, which is none while its cap is full.
-
-// How much of a stock each block of a move uses up.
-internal data Need { stock: Stock, amount: Positive }
 
 internal fn Book.new(take regions: List<Region>, bidders: [Bidder]) -> Book {
   claim result.regions == regions and result.accounts.size == bidders.size
@@ -123,157 +78,6 @@ internal fn Move.extra_points(self, regions: [Region]) -> Int {
   taken = if @to is some(to) { regions[to].points } else { 0 }
   freed = if @from is some(from) { regions[from].points } else { 0 }
   taken - freed
-}
-
-// The points that each block of a move uses up, which is 0 if it frees as many as it takes.
-pub spec fn Move.points_taken(self, regions: [Region]) -> Int {
-  claim result >= 0
-
-  to = @to else return 0
-  freed = if @from is some(from) { regions.get(from)?.points else 0 } else { 0 }
-  max((regions.get(to)?.points else 0) - freed, 0)
-}
-
-// How much of a stock is left.
-internal fn Book.spare(self, stock: Stock) -> Count {
-  claim result == @spare_of(stock)
-
-  match stock {
-    :excess(region) => @excess(region)
-    :points(bidder) => {
-      account = @accounts[bidder]
-      if account.cap == account.blocks { 0 } else { account.eligibility - account.activity }
-    }
-  }
-}
-
-internal spec fn Book.spare_of(self, stock: Stock) -> Int {
-  match stock {
-    :excess(at) => max((@demand.get(at) else 0) - (@regions.get(at)?.supply else 0), 0)
-    :points(bidder) => {
-      account = @accounts.get(bidder) else return 0
-      if is_under(account.blocks + 1, account.cap) {
-        account.eligibility - account.activity
-      } else {
-        0
-      }
-    }
-  }
-}
-
-internal spec fn Book.meets(self, need: Need) -> Bool { need.amount <= @spare_of(need.stock) }
-
-// All that a bid can have to wait for. The checks on bids leave room under the other limits.
-internal fn Move.need(self, regions: [Region]) -> Need {
-  claim @has_need(result, regions)
-
-  if @from is some(from) { return Need { stock: :excess(from), amount: 1 } }
-
-  to = @to else panic("a move leaves a region or enters one")
-  Need { stock: :points(@bidder), amount: regions[to].points }
-}
-
-internal spec fn Move.has_need(self, need: Need, regions: [Region]) -> Bool {
-  match need.stock {
-    :excess(region) => @from == region and need.amount == 1
-    :points(bidder) => @bidder == bidder and @from is none and need.amount == @points_taken(regions)
-  }
-}
-
-// Whether a move can change how much of a stock is left.
-internal spec fn Move.touches(self, stock: Stock) -> Bool {
-  match stock {
-    :excess(region) => @from == region or @to == region
-    :points(bidder) => @bidder == bidder
-  }
-}
-
-// How many blocks one limit lets a move take, or none if the limit doesn't apply to that move.
-fn Book.allowance(self, move: Move, limit: Limit) -> Count? {
-  account = @accounts[move.bidder]
-  match limit {
-    :supply => @excess(try move.from)
-    :region_cap => {
-      to = try move.to
-      holding_limit(@regions[to]) - account.held[to]
-    }
-    :bidder_cap => if move.from is none { (try account.cap) - account.blocks } else { none }
-    :eligibility => {
-      extra = try Positive.of(move.extra_points(@regions))
-      (account.eligibility - account.activity) / extra
-    }
-  }
-}
-
-// The limit that keeps a move from taking even one block, if there is one.
-internal fn Book.obstacle(self, move: Move) -> Limit? {
-  claim result == @first_broken(move, @accounts.get(move.bidder)?.eligibility else 0)
-  claim if not @allows(move, 1) { result is not none }
-
-  Limit.all.first_where(limit => @allowance(move, limit) == 0)
-}
-
-// The first limit that would be broken if one block moved, for a bidder with this eligibility.
-pub spec fn Book.first_broken(self, move: Move, eligibility: Int) -> Limit? {
-  if not @supply_allows(move, 1) { return :supply }
-
-  account = try @accounts.get(move.bidder)
-  to = try move.to
-  region = try @regions.get(to)
-  held = (account.held.get(to) else 0) + 1
-  freed = if move.from is some(from) { @regions.get(from)?.points else 0 } else { 0 }
-  if held > region.supply or not is_under(held, region.cap) {
-    :region_cap
-  } else if move.from is none and not is_under(account.blocks + 1, account.cap) {
-    :bidder_cap
-  } else if account.activity + region.points - freed > eligibility {
-    :eligibility
-  } else {
-    none
-  }
-}
-
-// How many of the wanted blocks can move now.
-internal fn Book.room(self, move: Move, wanted: Count) -> Count {
-  claim result <= wanted
-  claim result == 0 or @allows(move, result)
-  claim result == wanted or not @allows(move, result + 1)
-
-  by_region = min(@allowance(move, :supply) else wanted, @allowance(move, :region_cap) else wanted)
-  by_bidder =
-    min(@allowance(move, :bidder_cap) else wanted, @allowance(move, :eligibility) else wanted)
-  min(wanted, min(by_region, by_bidder))
-}
-
-// Whether every rule would still hold if this many blocks moved.
-pub spec fn Book.allows(self, move: Move, blocks: Int) -> Bool {
-  @supply_allows(move, blocks) and @account_allows(move, blocks)
-}
-
-pub spec fn Book.supply_allows(self, move: Move, blocks: Int) -> Bool {
-  from = move.from else return true
-  region = @regions.get(from) else return false
-  (@demand.get(from) else 0) - blocks >= region.supply
-}
-
-pub spec fn Book.account_allows(self, move: Move, blocks: Int) -> Bool {
-  account = @accounts.get(move.bidder) else return false
-  var activity: Int = account.activity, total: Int = account.blocks
-  if move.from is some(from) {
-    region = @regions.get(from) else return false
-    activity -= blocks * region.points
-    total -= blocks
-  }
-
-  if move.to is some(to) {
-    region = @regions.get(to) else return false
-    held = (account.held.get(to) else 0) + blocks
-    if held > region.supply or not is_under(held, region.cap) { return false }
-    activity += blocks * region.points
-    total += blocks
-  }
-
-  activity <= account.eligibility and is_under(total, account.cap)
 }
 
 // Moves blocks. The bidder has to hold those that leave a region.
@@ -323,16 +127,6 @@ fn Account.add(edit self, regions: [Region], region: Size, blocks: Int) {
     at => points_at(@held, regions, at),
     at => points_at(before, regions, at),
   )
-}
-
-// Whether two books differ only in what's held.
-pub spec fn Book.has_terms_of(self, other: Book) -> Bool {
-  @regions == other.regions
-    and @accounts.size == other.accounts.size
-    and every at, account in @accounts {
-      account.eligibility == other.accounts[at].eligibility
-        and account.cap == other.accounts[at].cap
-    }
 }
 
 // Shrinks the eligibility of each bidder that uses too little of it.

@@ -91,7 +91,7 @@ pub fn Queue.review_after(edit self, move: Move, book: Book) {
     }
   }
 
-  @review(:points(move.bidder), book)
+  @review(:points_under_cap(move.bidder), book)
   if move.from is some(from) { @review(:excess(from), book) }
   if move.to is some(to) { @review(:excess(to), book) }
 }

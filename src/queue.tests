@@ -14,8 +14,8 @@ test "an order waits until its own stock has enough for it, and then goes first"
   var queue = Queue.new(6)
   for order, need in [
     Need { stock: :excess(1), amount: 1 },
-    Need { stock: :points(0), amount: 2 },
-    Need { stock: :points(0), amount: 1 },
+    Need { stock: :points_under_cap(0), amount: 2 },
+    Need { stock: :points_under_cap(0), amount: 1 },
     Need { stock: :excess(0), amount: 1 },
   ] {
     expect queue.pop(book) == order
