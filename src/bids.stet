@@ -138,7 +138,7 @@ fn check_spare_points(orders: [Order], account: Account, regions: [Region]) {
     if order.move.from is not none { has_upward_switch = true }
   }
 
-  spare = account.eligibility - account.activity
+  spare = account.spare_points()
   if has_upward_switch and needed > spare { fail BidError.over_spare_points(needed, spare) }
 }
 

@@ -58,6 +58,16 @@ internal fn holding_limit(region: Region) -> Count {
   min(region.supply, region.cap else region.supply)
 }
 
+// Whether a bidder with this many blocks has no place under its cap for another.
+internal fn is_cap_full(cap: Count?, blocks: Count) -> Bool {
+  claim result == not is_under(blocks + 1, cap)
+
+  cap is some(most) and blocks >= most
+}
+
+// The points of its eligibility that its blocks don't take up.
+internal fn Account.spare_points(self) -> Int { @eligibility - @activity }
+
 // How far demand exceeds supply in a region.
 internal fn Book.excess(self, region: Size) -> Count {
   max(@demand[region] - @regions[region].supply, 0)

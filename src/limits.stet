@@ -20,7 +20,7 @@ fn Book.allowance(self, move: Move, limit: Limit) -> Count? {
     :bidder_cap => if move.from is none { (try account.cap) - account.blocks } else { none }
     :eligibility => {
       extra = try Positive.of(move.extra_points(@regions))
-      (account.eligibility - account.activity) / extra
+      account.spare_points() / extra
     }
   }
 }

@@ -35,7 +35,7 @@ internal fn Book.spare(self, stock: Stock) -> Count {
     :excess(region) => @excess(region)
     :points_under_cap(bidder) => {
       account = @accounts[bidder]
-      if account.cap == account.blocks { 0 } else { account.eligibility - account.activity }
+      if is_cap_full(account.cap, account.blocks) { 0 } else { account.spare_points() }
     }
   }
 }

@@ -5,7 +5,7 @@ import ./auction { value_of }
 import ./bids {
   Addition, Bid, Reduction, are_valid, asked_into, asked_out_of, request_in_bid, wanted_after,
 }
-import ./book { Account, holding_limit, is_under, is_within_limits, points_of }
+import ./book { Account, holding_limit, is_cap_full, is_under, is_within_limits, points_of }
 import ./orders { PriceRange }
 import ./plans { CheckedPlan }
 import ./rules { Count, Positive, Price, Region, Rules, clock_price }
@@ -172,7 +172,7 @@ fn choose_blocks(
     invariant may_hold(chosen, account, rules.regions) and is_affordable(plan, chosen, ranges, risk)
 
     // Once no block could fit, going through the rest would only take time.
-    if account.cap is some(cap) and blocks >= cap { break }
+    if is_cap_full(account.cap, blocks) { break }
     if account.eligibility - points < fewest_points { break }
 
     at = candidate.region

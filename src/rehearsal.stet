@@ -5,7 +5,7 @@ part proofs/rehearsal
 
 import ./auction { Auction, RoundBids, RoundError, RoundReport, cost, value_of }
 import ./bids { change_asked }
-import ./book { held_in, holding_limit, is_under, points_of }
+import ./book { held_in, holding_limit, is_cap_full, is_under, points_of }
 import ./orders { PriceRange }
 import ./planner { could_follow, is_safe_for, net_asked, plan_bids }
 import ./plans { CheckedPlan, PlanError, Plans, are_plans_for, are_valid_plans, check_plans }
@@ -258,7 +258,7 @@ fn Rehearsal.wanted_block(self, bidder: Size, at: Size, payment: Count) -> Wante
   is_wanted = @auction.book.demand[at] < region.supply
     and value >= price
     and nth <= holding_limit(region)
-    and account.cap != account.blocks
+    and not is_cap_full(account.cap, account.blocks)
     and region.points <= @auction.rules.bidders[bidder].eligibility - account.activity
     and plan.can_afford(i128(payment) + price)
   if is_wanted { WantedBlock { bidder, region: at, value, price } } else { none }
