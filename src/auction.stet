@@ -168,6 +168,11 @@ pub fn Auction.play(edit self, bids: RoundBids) -> RoundReport fails RoundError 
     }
   }
 
+  // A region's cap holds nothing back, since bids that could go past it are refused.
+  claim if succeeds {
+    every order in result.orders { order.obstacle != :region_cap }
+  }
+
   // Nobody jumps the queue to leave a region.
   claim if succeeds { has_no_overtaking(result.orders) }
 

@@ -4,7 +4,7 @@ part of book
 // What can stop a move, in the order that a report looks for them.
 pub type Limit =
   | supply      // The region that it leaves has no excess demand.
-  | region_cap  // No round reports this, since bids that could reach it are refused.
+  | region_cap  // No round reports this, since bids that could go past it are refused.
   | bidder_cap  // In a round, this and the next only stop an addition.
   | eligibility
 

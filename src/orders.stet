@@ -189,6 +189,7 @@ internal fn process(edit book: Book, edit orders: List<Order>) {
   }
 
   claim every order in orders { order.is_explained(book, book) }
+  claim every order in orders { order.obstacle != :region_cap }
   claim has_no_overtaking(orders)
 
   // Nobody can stall a round with orders that wait: after its first turn, each one moves a block.
@@ -226,11 +227,11 @@ internal fn process(edit book: Book, edit orders: List<Order>) {
     invariant take_turn.calls.size + blocks_left(orders)
       <= queue.needs.size + blocks_left(old orders)
 
-    proof need_is_all(orders, next, book)
+    proof need_is_all(orders, book)
     take_turn(edit orders, next, edit book, edit queue)
   }
 
-  proof room_allows_each(orders, book)
+  proof need_is_all(orders, book)
   for edit order in orders {
     if order.accepted < order.blocks { order.obstacle = book.obstacle(order.move) }
   }
@@ -252,7 +253,7 @@ fn take_turn(edit orders: List<Order>, next: Size, edit book: Book, edit queue: 
   claim (old orders)[next].is_at_rest(old book) or blocks_left(orders) < blocks_left(old orders)
   claim queue.needs.size == old queue.needs.size
 
-  proof room_allows_each(orders, book)
+  proof need_is_all(orders, book)
   prove every earlier in orders[..next] {
     if earlier.is_kept_in() { not book.supply_allows(earlier.move, 1) }
   }
@@ -269,7 +270,7 @@ fn take_turn(edit orders: List<Order>, next: Size, edit book: Book, edit queue: 
     room_is_kept(old orders, old book, next, blocks, orders, book)
   }
 
-  proof need_is_all(orders, next, book)
+  proof need_is_all(orders, book)
   if order.accepted < order.blocks { queue.wait(next, order.move.need(book.regions)) }
 }
 

@@ -43,25 +43,22 @@ proof fn room_is_kept(
   }
 }
 
-proof fn room_allows_each(orders: [Order], book: Book) {
+// Orders that have room can only be held back by what they wait for.
+proof fn need_is_all(orders: [Order], book: Book) {
   require orders_have_room(orders, book)
-  claim every order in orders { order.lacks_only_demand(book) }
-}
-
-// An unfinished order can move a block just when it has what it needs.
-proof fn need_is_all(orders: [Order], at: Int, book: Book) {
-  require orders_have_room(orders, book), 0 <= at < orders.size
-  claim every need: Need {
-    order = orders[at]
-    if order.accepted < order.blocks and order.move.has_need(need, book.regions) {
-      book.allows(order.move, 1) == book.meets(need)
-    }
+  claim every order in orders {
+    if order.accepted < order.blocks { lacks_only_its_need(order.move, book) }
   }
 }
 
-// If it's an unfinished switch, its bidder's caps and points allow one more block.
-spec fn Order.lacks_only_demand(self, book: Book) -> Bool {
-  if @is_kept_in() and @move.to is not none { book.account_allows(@move, 1) }
+// It can take a block just when it has what it needs. So its bidder's caps and points always allow
+// a switch, and its region's cap allows any move.
+spec fn lacks_only_its_need(move: Move, book: Book) -> Bool {
+  (every need: Need {
+    if move.has_need(need, book.regions) { book.allows(move, 1) == book.meets(need) }
+  })
+    and (if move.from is not none and move.to is not none { book.account_allows(move, 1) })
+    and book.first_broken(move, book.accounts.get(move.bidder)?.eligibility else 0) != :region_cap
 }
 
 pub proof fn room_survives_sorting(orders: [Order], unsorted: [Order], book: Book) {
