@@ -1,7 +1,7 @@
 // An auction in which plans bid for the bidders that hand in nothing.
 pub module
 
-part proofs/rehearsal
+part scores, wanted, specs/rehearsal, proofs/rehearsal
 
 import ./auction { Auction, RoundBids, RoundError, RoundReport, cost, value_of }
 import ./bids { change_asked }
@@ -23,12 +23,6 @@ pub type Rehearsal {
   claim every at, bidder in @auction.rules.bidders {
     if not @named.has(bidder.name) and @plans[at] is some(plan) { is_covered(plan, at, @auction) }
   }
-
-// Whether a plan covers what a bidder holds at the current prices, which it pays at the close.
-pub spec fn is_covered(plan: CheckedPlan, bidder: Int, auction: Auction) -> Bool {
-  account = auction.book.accounts.get(bidder) else return false
-  plan.covers(account.held, auction.ranges.map(range => range.start))
-}
 
 pub data PlayedRound {
   report: RoundReport,
@@ -95,29 +89,6 @@ pub fn Rehearsal.play(edit self, written: RoundBids) -> PlayedRound fails RoundE
   PlayedRound { report, by_plan }
 }
 
-// Whether a bidder's plan bids for it in this round.
-spec fn Rehearsal.is_left_to_plan(self, bidder: Int, written: RoundBids) -> Bool {
-  terms = @auction.rules.bidders.get(bidder) else return false
-  @plans[bidder] is not none and not written.has(terms.name)
-}
-
-// Whether each name has just the list that was written under it, or no list if none was, unless
-// it's that of a bidder that's left to its plan.
-spec fn Rehearsal.keeps_written(self, written: RoundBids, bids: RoundBids) -> Bool {
-  every name: Text {
-    bids.get(name) == written.get(name) or any at, bidder in @auction.rules.bidders {
-      bidder.name == name and @is_left_to_plan(at, written)
-    }
-  }
-}
-
-// Whether just those of the first `count` bidders that are left to their plans are marked.
-spec fn Rehearsal.marks_planned(self, written: RoundBids, by_plan: Set<Size>, count: Int) -> Bool {
-  every at: Size {
-    by_plan.has(at) == (at < count and @is_left_to_plan(at, written))
-  }
-}
-
 // All of a round's bids, and the bidders whose plans made theirs.
 fn Rehearsal.add_planned_bids(self, written: RoundBids) -> (RoundBids, Set<Size>) {
   claim terminates
@@ -182,125 +153,4 @@ pub fn Rehearsal.needs_written_bids(self) -> Bool {
   }
 
   false
-}
-
-// How a bidder with a plan has done. Its gain is the worth of its blocks less its payment.
-pub data Score { bidder: Size, worth: Count, gain: Int }
-
-// A score for each bidder that has a plan, or none while the auction is open.
-pub fn Rehearsal.scores(self) -> List<Score>? {
-  outcome = try @auction.outcome()
-  payments = Map<Size, Count>.of(outcome.winners, winner => (winner.bidder, winner.payment))
-  var scores = List<Score>()
-  for bidder, account in @auction.book.accounts {
-    plan = @plans[bidder] else continue
-    worth = plan.worth(account.held)
-    scores.push(Score { bidder, worth, gain: worth - (payments.get(bidder) else 0) })
-  }
-
-  scores
-}
-
-// A block that went unsold, though a bidder's plan wanted it. The value is that of one more block
-// than the bidder won there, and the price is the final one.
-pub data WantedBlock { bidder: Size, region: Size, value: Count, price: Price }
-
-// The unsold blocks that each bidder with a plan could have added to all that it won, or none while
-// the auction is open. Each is judged alone.
-pub fn Rehearsal.wanted_but_unsold(self) -> List<WantedBlock>? {
-  claim (result is not none) == @auction.is_closed
-
-  // It has a row for just the bidders and regions that meet the rule, in the order of the rules.
-  claim if result is some(rows) { places_in(rows) == @wanted_places(@plans.size) }
-  claim if result is some(rows) {
-    every row in rows { @has_figures_of(row) }
-  }
-
-  outcome = try @auction.outcome()
-  var rows = List<WantedBlock>()
-  for bidder, account in @auction.book.accounts {
-    invariant places_in(rows) == @wanted_places(bidder)
-    invariant every row in rows { @has_figures_of(row) }
-
-    payment = cost(account.held, outcome.prices)
-    for region in 0..outcome.prices.size {
-      invariant places_in(rows) == @wanted_places(bidder) + @places_wanted_by(bidder, region)
-      invariant every row in rows { @has_figures_of(row) }
-
-      if @wanted_block(bidder, region, payment) is some(row) { rows.push(row) }
-    }
-  }
-
-  rows
-}
-
-fn Rehearsal.wanted_block(self, bidder: Size, at: Size, payment: Count) -> WantedBlock? {
-  proved require bidder < @plans.size and at < @auction.ranges.size
-  proved require payment
-    == value_of(@auction.book.accounts[bidder].held, @auction.ranges.map(range => range.start))
-  claim (result is not none) == @wants_unsold(bidder, at)
-  claim if result is some(row) {
-    row.bidder == bidder and row.region == at and @has_figures_of(row)
-  }
-
-  plan = try @plans[bidder]
-  account = @auction.book.accounts[bidder]
-  region = @auction.rules.regions[at]
-  price = @auction.ranges[at].start
-  nth = account.held[at] + 1
-  value = plan.value(at, nth)
-  proof one_more_adds_up(
-    account.held,
-    at,
-    @auction.rules.regions,
-    @auction.ranges.map(range => range.start),
-  )
-  is_wanted = @auction.book.demand[at] < region.supply
-    and value >= price
-    and nth <= holding_limit(region)
-    and not is_cap_full(account.cap, account.blocks)
-    and region.points <= @auction.rules.bidders[bidder].eligibility - account.activity
-    and plan.can_afford(i128(payment) + price)
-  if is_wanted { WantedBlock { bidder, region: at, value, price } } else { none }
-}
-
-// Whether a region has an unsold block that's worth its price to a bidder with a plan, and with
-// which all its blocks would fit its caps, its opening eligibility and its budget.
-pub spec fn Rehearsal.wants_unsold(self, bidder: Int, at: Int) -> Bool {
-  opaque
-  terms = @auction.rules.bidders.get(bidder) else return false
-  plan = @plans[bidder] else return false
-  region = @auction.rules.regions.get(at) else return false
-  held = @auction.book.accounts[bidder].held
-  more = held.with_item_at(at, held[at] + 1)
-  prices = @auction.ranges.map(range => range.start)
-  held_in(@auction.book.accounts, at) < region.supply
-    and next_value(plan, at, held[at]) >= prices[at]
-    and is_under(more[at], region.cap)
-    and is_under(more.sum(), terms.cap)
-    and points_of(more, @auction.rules.regions) <= terms.eligibility
-    and is_under(value_of(more, prices), plan.budget)
-}
-
-spec fn next_value(plan: CheckedPlan, region: Int, held: Int) -> Int {
-  listed = plan.values.get(region) else return 0
-  listed.get(held) else 0
-}
-
-spec fn Rehearsal.has_figures_of(self, row: WantedBlock) -> Bool {
-  account = @auction.book.accounts.get(row.bidder) else return false
-  plan = @plans[row.bidder] else return false
-  row.price == @auction.ranges.get(row.region)?.start
-    and row.value == next_value(plan, row.region, account.held.get(row.region) else 0)
-}
-
-spec fn places_in(rows: [WantedBlock]) -> [(Int, Int)] { rows.map(row => (row.bidder, row.region)) }
-
-// Each of the first `count` bidders, paired with each region where it wants an unsold block.
-spec fn Rehearsal.wanted_places(self, count: Int) -> [(Int, Int)] {
-  range_list(0, count).flat_map(bidder => @places_wanted_by(bidder, @auction.ranges.size))
-}
-
-spec fn Rehearsal.places_wanted_by(self, bidder: Int, region_count: Int) -> [(Int, Int)] {
-  range_list(0, region_count).filter(at => @wants_unsold(bidder, at)).map(at => (bidder, at))
 }
