@@ -130,7 +130,7 @@ pub fn Auction.play(edit self, bids: RoundBids) -> RoundReport fails RoundError 
   // Invalid bids are always refused, and valid ones only if prices are about to outgrow an Int.
   claim if succeeds { (old self).is_valid_round(bids) }
   claim if not old @is_closed and (old self).is_valid_round(bids) {
-    succeeds or (fails RoundError.prices_too_high and not (old self).has_room_to_rise())
+    succeeds or (fails RoundError.prices_too_high and not (old self).next_prices_fit())
   }
 
   // The report's orders are the bids that were handed in, with none lost, changed or made up.
@@ -156,7 +156,7 @@ pub fn Auction.play(edit self, bids: RoundBids) -> RoundReport fails RoundError 
     every order in result.orders { order.leaves_none_unsold(@book) }
   }
 
-  // An order is only held back if it has no room for one more block, and the report says why.
+  // An order is only held back if it can't move one more block, and the report says why.
   claim if succeeds {
     every order in result.orders { order.is_explained(@book, old @book) }
   }

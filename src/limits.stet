@@ -34,7 +34,7 @@ internal fn Book.obstacle(self, move: Move) -> Limit? {
 }
 
 // How many of the wanted blocks can move now.
-internal fn Book.room(self, move: Move, wanted: Count) -> Count {
+internal fn Book.movable(self, move: Move, wanted: Count) -> Count {
   claim result <= wanted
   claim result == 0 or @allows(move, result)
   claim result == wanted or not @allows(move, result + 1)

@@ -148,7 +148,7 @@ fn Model.obstacle(self, request: Request) -> Limit? {
   } else if @points(own) > @eligibility[request.bidder] {
     :eligibility
   } else {
-    panic("the model left a request that had room")
+    panic("the model left a request that could move")
   }
 }
 

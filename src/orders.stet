@@ -1,5 +1,5 @@
-// Processes one round's bids: puts them in price order, accepts what the book has room for, and
-// sets the prices that follow.
+// Processes one round's bids: puts them in price order, accepts what the book allows, and sets
+// the prices that follow.
 pub module
 
 part proofs/orders
@@ -121,8 +121,9 @@ pub spec fn Order.leaves_none_unsold(self, book: Book) -> Bool {
 // It's a reduction or a switch, and some of its blocks haven't been let go.
 pub spec fn Order.is_kept_in(self) -> Bool { @move.from is not none and @accepted < @blocks }
 
-// Whether each switch would fit in its bidder's account, and each addition under its region's cap,
-// whichever other orders were accepted first.
+// An order "has room" if that's certain for the whole round: a switch would fit in its bidder's
+// account, and an addition under its region's cap, whichever other orders were accepted first. It
+// may still have to wait, and `Book.movable` says how many of its blocks can go now.
 pub spec fn orders_have_room(orders: [Order], book: Book) -> Bool {
   opaque
   every order in orders {
@@ -164,7 +165,7 @@ pub spec fn points_to_take(orders: [Order], bidder: Int, regions: [Region]) -> I
 }
 
 // Accepts orders until none can move. Each step takes the first order that can, as far as it can,
-// so an order that had to wait goes ahead of later ones as soon as there's room for it.
+// so an order that had to wait goes ahead of later ones as soon as it can move.
 internal fn process(edit book: Book, edit orders: List<Order>) {
   proved require every order in orders { order.accepted == 0 and order.obstacle is none }
   proved require orders_have_room(orders, book)
@@ -237,9 +238,9 @@ internal fn process(edit book: Book, edit orders: List<Order>) {
   }
 }
 
-// Accepts as much of the next order as there's room for, and makes the rest wait.
+// Accepts as much of the next order as can move, and makes the rest wait.
 fn take_turn(edit orders: List<Order>, next: Size, edit book: Book, edit queue: Queue) {
-  // No order goes ahead of an earlier one that has room.
+  // No order goes ahead of an earlier one that can move.
   proved require next < orders.size and every earlier in orders[..next] { earlier.is_at_rest(book) }
   proved require queue.is_current(book) and next < queue.needs.size and queue.needs[next] is none
   proved require orders_have_room(orders, book) and has_no_overtaking(orders)
@@ -259,7 +260,7 @@ fn take_turn(edit orders: List<Order>, next: Size, edit book: Book, edit queue: 
   }
 
   edit order = orders[next]
-  blocks = book.room(order.move, order.blocks - order.accepted)
+  blocks = book.movable(order.move, order.blocks - order.accepted)
   if blocks > 0 {
     book.apply(order.move, blocks)
     order.accepted += blocks
@@ -276,7 +277,7 @@ fn take_turn(edit orders: List<Order>, next: Size, edit book: Book, edit queue: 
 
 spec fn blocks_left(orders: [Order]) -> Int { orders.sum(order => order.blocks - order.accepted) }
 
-// It's accepted in full, or has no room for one more block.
+// It's accepted in full, or can't move one more block.
 spec fn Order.is_at_rest(self, book: Book) -> Bool {
   @accepted == @blocks or not book.allows(@move, 1)
 }

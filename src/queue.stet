@@ -1,6 +1,6 @@
 // Says which order to try next. An order that's stopped waits in the line for what it lacks, and
-// only the first one there that has enough is due. So a little room doesn't make a whole line try
-// again. An order is known by its position in price order.
+// only the first one there that has enough is due. So a little more of it doesn't make a whole
+// line try again. An order is known by its position in price order.
 import ./book { Book, Move, Need, Stock }
 import ./line { Line }
 

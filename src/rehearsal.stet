@@ -69,7 +69,7 @@ pub fn Rehearsal.play(edit self, written: RoundBids) -> PlayedRound fails RoundE
   // A plan's bids are never invalid, so only the written ones or the prices can get a round
   // refused.
   claim if not old @auction.is_closed and (old @auction).is_valid_round(written) {
-    succeeds or (fails RoundError.prices_too_high and not (old @auction).has_room_to_rise())
+    succeeds or (fails RoundError.prices_too_high and not (old @auction).next_prices_fit())
   }
 
   (bids, by_plan) = @add_planned_bids(written)
@@ -125,7 +125,7 @@ pub fn Rehearsal.play_on<E>(edit self, on_round: fn(PlayedRound) fails E) fails 
     // Every round but the first either closes the auction or raises a price, which can't go on.
     decreases (
       if @auction.is_closed { 0 } else { 1 },
-      room_to_rise(@auction.ranges),
+      distance_to_overflow(@auction.ranges),
       fixed_count(@auction.ranges),
     )
 
@@ -137,7 +137,7 @@ pub fn Rehearsal.play_on<E>(edit self, on_round: fn(PlayedRound) fails E) fails 
 // `on_round` may wait for ever.
 pub fn Rehearsal.play_on_quietly(edit self) fails RoundError {
   claim terminates
-  claim succeeds or (fails RoundError.prices_too_high and not @auction.has_room_to_rise())
+  claim succeeds or (fails RoundError.prices_too_high and not @auction.next_prices_fit())
   claim if succeeds and every plan in old @plans { plan is not none } { @auction.is_closed }
 
   @play_on(_ => {})

@@ -1,7 +1,7 @@
 // Why play comes to an end, and why a round keeps a bidder within its plan.
 part of rehearsal
 
-spec fn room_to_rise(ranges: [PriceRange]) -> Int {
+spec fn distance_to_overflow(ranges: [PriceRange]) -> Int {
   ranges.sum(range => Int.max_value() - range.start)
 }
 

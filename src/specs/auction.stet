@@ -16,7 +16,7 @@ spec fn has_each_once(draw: [Size], bidder_count: Int) -> Bool {
 
 // Whether the value of all blocks would fit in an Int at the highest that the next clock prices
 // could be.
-pub spec fn Auction.has_room_to_rise(self) -> Bool {
+pub spec fn Auction.next_prices_fit(self) -> Bool {
   highest = @rules.clocks_above(@ranges.map(range => range.clock))
   total_for(@rules.regions, highest) <= Int.max_value()
 }
@@ -105,3 +105,6 @@ spec fn Auction.is_billed_rightly(self, winner: Winner, prices: [Price]) -> Bool
 pub spec fn value_of(held: [Count], prices: [Price]) -> Int {
   range_list(0, held.size).sum(at => (held.get(at) else 0) * (prices.get(at) else 0))
 }
+
+// These are earlier names, which the claims of the library's users may still have.
+pub spec fn Auction.has_room_to_rise(self) -> Bool { @next_prices_fit() }
