@@ -28,7 +28,7 @@
 - An unknown or repeated field makes a file unreadable. So does a number above 2^63 - 1, or a `null`
   for `price_step` or `seed`.
 - Names are compared exactly. They can't be blank, or repeat among the regions or the bidders.
-- Rules are refused if their total points or total opening value exceed 2^63 - 1.
+- Rules are refused if their points, or the opening prices of all blocks, total more than 2^63 - 1.
 - Every file is read before anything is refused. Too large a supply is then given as the reason
   before any other, and the rules are checked before the plans. Of several bad plans, the first in
   the file is named.
@@ -41,7 +41,7 @@
   invalid if accepting them all would put it over a cap, its eligibility or a region's whole supply,
   or if they break README.md's rule on upward switches. That last is only given as the reason if
   they're valid in every other way.
-- Any round, written or planned, is refused if the value of all blocks at the next clock prices
+- Any round, written or planned, is refused if the cost of all blocks at the next clock prices
   would exceed 2^63 - 1. Only the prices as rounded to their steps have to fit.
 
 ### Playing a round

@@ -54,7 +54,7 @@ pub fn Auction.outcome(self) -> Outcome? {
 }
 
 internal fn cost(held: [Count], prices: [Price]) -> Count {
-  claim result == value_of(held, prices)
+  claim result == cost_of(held, prices)
 
   var total: Count = 0
   for at, blocks in held { total += blocks * prices[at] }

@@ -1,7 +1,7 @@
 // Works out what a plan bids in one round.
 part proofs/planner
 
-import ./auction { value_of }
+import ./auction { cost_of }
 import ./bids {
   Addition, Bid, Reduction, are_valid, asked_into, asked_out_of, request_in_bid, wanted_after,
 }

@@ -2,7 +2,7 @@
 pub module
 
 import json { Json }
-import ./auction { value_of }
+import ./auction { cost_of }
 import ./book { is_under }
 import ./rules { Count, Name, Positive, Price, Region, Rules }
 
@@ -104,7 +104,7 @@ fn Plan.validate(self, regions: Set<Name>) fails PlanProblem {
 
 // Whether these blocks cost no more than the budget, and none of them more than its value.
 pub spec fn CheckedPlan.covers(self, held: [Count], prices: [Price]) -> Bool {
-  is_under(value_of(held, prices), @budget)
+  is_under(cost_of(held, prices), @budget)
     and every at, blocks in held { @is_worth(at, blocks, prices.get(at) else 0) }
 }
 

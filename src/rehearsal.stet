@@ -3,7 +3,7 @@ pub module
 
 part scores, wanted, specs/rehearsal, proofs/rehearsal
 
-import ./auction { Auction, RoundBids, RoundError, RoundReport, cost, value_of }
+import ./auction { Auction, RoundBids, RoundError, RoundReport, cost, cost_of }
 import ./bids { change_asked }
 import ./book { held_in, holding_limit, is_cap_full, is_under, points_of }
 import ./orders { PriceRange }

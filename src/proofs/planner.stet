@@ -151,7 +151,7 @@ proof fn risk_bounds_debt(
   risk: Risk,
 ) {
   require held.size == regions.size == ranges.size == risk.by_region.size
-  require if is_under(value_of(held, ranges.map(range => range.start)), plan.budget) {
+  require if is_under(cost_of(held, ranges.map(range => range.start)), plan.budget) {
     is_under(risk.total, plan.budget)
   }
 
@@ -176,5 +176,5 @@ proof fn risk_bounds_debt(
 proof fn debt_is_bounded(held: [Count], prices: [Price], risks: [Count]) {
   require held.size == prices.size == risks.size,
     every at, blocks in held { blocks * prices[at] <= risks[at] }
-  claim value_of(held, prices) <= risks.sum()
+  claim cost_of(held, prices) <= risks.sum()
 }

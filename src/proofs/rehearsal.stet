@@ -59,5 +59,5 @@ proof fn one_more_adds_up(held: [Count], at: Int, regions: [Region], prices: [Pr
   require held.size == regions.size == prices.size, 0 <= at < held.size, held[at] < Int.max_value()
 
   claim points_of(more, regions) == points_of(held, regions) + regions[at].points
-  claim value_of(more, prices) == value_of(held, prices) + prices[at]
+  claim cost_of(more, prices) == cost_of(held, prices) + prices[at]
 }

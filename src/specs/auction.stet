@@ -14,7 +14,7 @@ spec fn has_each_once(draw: [Size], bidder_count: Int) -> Bool {
     and every bidder in 0..bidder_count { draw.count(each => each == bidder) == 1 }
 }
 
-// Whether the value of all blocks would fit in an Int at the highest that the next clock prices
+// Whether the cost of all blocks would fit in an Int at the highest that the next clock prices
 // could be.
 pub spec fn Auction.next_prices_fit(self) -> Bool {
   highest = @rules.clocks_above(@ranges.map(range => range.clock))
@@ -99,12 +99,14 @@ spec fn won_in(winners: [Winner], region: Int) -> Int {
 // The winner gets the blocks that it held at the close, and pays for just those.
 spec fn Auction.is_billed_rightly(self, winner: Winner, prices: [Price]) -> Bool {
   account = @book.accounts.get(winner.bidder) else return false
-  winner.held == account.held and winner.payment == value_of(winner.held, prices)
+  winner.held == account.held and winner.payment == cost_of(winner.held, prices)
 }
 
-pub spec fn value_of(held: [Count], prices: [Price]) -> Int {
+// What these blocks cost at these prices.
+pub spec fn cost_of(held: [Count], prices: [Price]) -> Int {
   range_list(0, held.size).sum(at => (held.get(at) else 0) * (prices.get(at) else 0))
 }
 
 // These are earlier names, which the claims of the library's users may still have.
 pub spec fn Auction.has_room_to_rise(self) -> Bool { @next_prices_fit() }
+pub spec fn value_of(held: [Count], prices: [Price]) -> Int { cost_of(held, prices) }

@@ -46,7 +46,7 @@ pub spec fn Rehearsal.wants_unsold(self, bidder: Int, at: Int) -> Bool {
     and is_under(more[at], region.cap)
     and is_under(more.sum(), terms.cap)
     and points_of(more, @auction.rules.regions) <= terms.eligibility
-    and is_under(value_of(more, prices), plan.budget)
+    and is_under(cost_of(more, prices), plan.budget)
 }
 
 spec fn next_value(plan: CheckedPlan, region: Int, held: Int) -> Int {
