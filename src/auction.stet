@@ -12,9 +12,9 @@ import ./bids {
 }
 import ./book { Account, Book, held_in, next_eligibility }
 import ./orders {
-  Order, PriceRange, has_no_overtaking, has_room, is_sooner, is_stably_sorted, is_stopping_price,
-  net_change, points_to_take, posted_prices, prices_are_fair, process, room_survives_sorting,
-  sort_by_price, orders_have_room,
+  Order, PriceRange, current_prices, current_prices_of, has_no_overtaking, has_room, is_sooner,
+  is_stably_sorted, is_stopping_price, net_change, points_to_take, posted_prices, prices_are_fair,
+  process, room_survives_sorting, sort_by_price, orders_have_room,
 }
 import ./rules {
   Count, Positive, Price, Region, Rules, RulesError, clock_above, clock_price, total_covers_each,

@@ -11,6 +11,16 @@ import ./rules { Count, Positive, Price, Region }
 // The prices that a region can end a round at.
 pub data PriceRange { start: Price, clock: Price } where start <= clock
 
+// Each region's price as things stand, which is where its range for the next round starts.
+internal fn current_prices(ranges: [PriceRange]) -> List<Price> {
+  claim result == current_prices_of(ranges)
+
+  ranges.map(range => range.start)
+}
+
+// The same, for claims.
+pub spec fn current_prices_of(ranges: [PriceRange]) -> [Price] { ranges.map(range => range.start) }
+
 // A bid that has been checked, and what has become of it.
 pub data Order {
   move: Move,
@@ -330,7 +340,7 @@ internal fn posted_prices(book: Book, orders: [Order], ranges: [PriceRange]) -> 
     }
   }
 
-  var prices: List<Price> = ranges.map(range => range.start)
+  var prices = current_prices(ranges)
   for done, order in orders {
     invariant every at, range in ranges {
       range.start <= prices[at] <= range.clock

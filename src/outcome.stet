@@ -13,7 +13,7 @@ pub data Outcome {
 pub fn Auction.outcome(self) -> Outcome? {
   claim (result is not none) == @is_closed
   claim if result is some(outcome) {
-    outcome.prices == @ranges.map(range => range.start)
+    outcome.prices == current_prices_of(@ranges)
       and every winner in outcome.winners { @is_billed_rightly(winner, outcome.prices) }
   }
 
@@ -33,7 +33,7 @@ pub fn Auction.outcome(self) -> Outcome? {
 
   if not @is_closed { return none }
 
-  prices: List<Price> = @ranges.map(range => range.start)
+  prices = current_prices(@ranges)
   var winners = List<Winner>()
   for bidder, account in @book.accounts {
     invariant every at in 0..prices.size {

@@ -6,7 +6,7 @@ import ./bids {
   Addition, Bid, Reduction, are_valid, asked_into, asked_out_of, request_in_bid, wanted_after,
 }
 import ./book { Account, holding_limit, is_cap_full, is_under, is_within_limits, points_of }
-import ./orders { PriceRange }
+import ./orders { PriceRange, current_prices_of }
 import ./plans { CheckedPlan }
 import ./rules { Count, Positive, Price, Region, Rules, clock_price }
 
@@ -74,7 +74,7 @@ internal spec fn is_safe_for(
   ranges: [PriceRange],
 ) -> Bool {
   opaque
-  if plan.covers(held, ranges.map(range => range.start)) {
+  if plan.covers(held, current_prices_of(ranges)) {
     every later: List<Count> {
       every prices: List<Price> {
         if could_follow(bids, held, later, prices, regions, ranges) { plan.covers(later, prices) }

@@ -37,7 +37,7 @@ pub fn Rehearsal.wanted_but_unsold(self) -> List<WantedBlock>? {
 fn Rehearsal.wanted_block(self, bidder: Size, at: Size, payment: Count) -> WantedBlock? {
   proved require bidder < @plans.size and at < @auction.ranges.size
   proved require payment
-    == cost_of(@auction.book.accounts[bidder].held, @auction.ranges.map(range => range.start))
+    == cost_of(@auction.book.accounts[bidder].held, current_prices_of(@auction.ranges))
   claim (result is not none) == @wants_unsold(bidder, at)
   claim if result is some(row) {
     row.bidder == bidder and row.region == at and @has_figures_of(row)
@@ -53,7 +53,7 @@ fn Rehearsal.wanted_block(self, bidder: Size, at: Size, payment: Count) -> Wante
     account.held,
     at,
     @auction.rules.regions,
-    @auction.ranges.map(range => range.start),
+    current_prices_of(@auction.ranges),
   )
   is_wanted = @auction.book.demand[at] < region.supply
     and value >= price

@@ -151,7 +151,7 @@ proof fn risk_bounds_debt(
   risk: Risk,
 ) {
   require held.size == regions.size == ranges.size == risk.by_region.size
-  require if is_under(cost_of(held, ranges.map(range => range.start)), plan.budget) {
+  require if is_under(cost_of(held, current_prices_of(ranges)), plan.budget) {
     is_under(risk.total, plan.budget)
   }
 
@@ -163,7 +163,7 @@ proof fn risk_bounds_debt(
 
   prove every later: List<Count> {
     every prices: List<Price> {
-      if plan.covers(held, ranges.map(range => range.start))
+      if plan.covers(held, current_prices_of(ranges))
           and could_follow(bids, held, later, prices, regions, ranges) {
         plan.covers(later, prices)
       }

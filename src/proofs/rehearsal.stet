@@ -32,7 +32,7 @@ proof fn stays_covered(
 ) {
   require has_safe_bids(plan, bidder, bids, before), is_covered(plan, bidder, before)
   require before.grants_no_more_than_asked(bids, later.book, prices)
-  require prices == later.ranges.map(range => range.start), prices.size == before.ranges.size
+  require prices == current_prices_of(later.ranges), prices.size == before.ranges.size
   require every at, range in before.ranges { range.start <= prices[at] <= range.clock }
   claim is_covered(plan, bidder, later)
 

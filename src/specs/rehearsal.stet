@@ -5,7 +5,7 @@ part of rehearsal
 // Whether a plan covers what a bidder holds at the current prices, which it pays at the close.
 pub spec fn is_covered(plan: CheckedPlan, bidder: Int, auction: Auction) -> Bool {
   account = auction.book.accounts.get(bidder) else return false
-  plan.covers(account.held, auction.ranges.map(range => range.start))
+  plan.covers(account.held, current_prices_of(auction.ranges))
 }
 
 // Whether a bidder's plan bids for it in this round.
@@ -40,7 +40,7 @@ pub spec fn Rehearsal.wants_unsold(self, bidder: Int, at: Int) -> Bool {
   region = @auction.rules.regions.get(at) else return false
   held = @auction.book.accounts[bidder].held
   more = held.with_item_at(at, held[at] + 1)
-  prices = @auction.ranges.map(range => range.start)
+  prices = current_prices_of(@auction.ranges)
   held_in(@auction.book.accounts, at) < region.supply
     and next_value(plan, at, held[at]) >= prices[at]
     and is_under(more[at], region.cap)
