@@ -2,7 +2,7 @@
 // knows nothing of prices. Regions and bidders are numbered by their position in the rules.
 pub module
 
-part limits, needs, specs/book
+part limits, needs, specs/book, proofs/book
 
 import ./rules { Bidder, Count, Percent, Positive, Region }
 

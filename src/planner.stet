@@ -5,7 +5,9 @@ import ./auction { cost_of }
 import ./bids {
   Addition, Bid, Reduction, are_valid, asked_into, asked_out_of, request_in_bid, wanted_after,
 }
-import ./book { Account, holding_limit, is_cap_full, is_under, is_within_limits, points_of }
+import ./book {
+  Account, holding_limit, is_cap_full, is_under, is_within_limits, one_more_block, points_of,
+}
 import ./orders { PriceRange, current_prices_of }
 import ./plans { CheckedPlan }
 import ./rules { Count, Positive, Price, Region, Rules, clock_price }

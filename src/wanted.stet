@@ -49,12 +49,8 @@ fn Rehearsal.wanted_block(self, bidder: Size, at: Size, payment: Count) -> Wante
   price = @auction.ranges[at].start
   nth = account.held[at] + 1
   value = plan.value(at, nth)
-  proof one_more_adds_up(
-    account.held,
-    at,
-    @auction.rules.regions,
-    current_prices_of(@auction.ranges),
-  )
+  proof one_more_block(account.held, at, @auction.rules.regions)
+  proof cost_of_one_more(account.held, at, current_prices_of(@auction.ranges))
   is_wanted = @auction.book.demand[at] < region.supply
     and value >= price
     and nth <= holding_limit(region)

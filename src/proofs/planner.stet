@@ -11,12 +11,6 @@ spec fn may_hold(counts: [Count], account: Account, regions: [Region]) -> Bool {
     and points_of(counts, regions) <= account.eligibility
 }
 
-proof fn one_more_block(counts: [Count], at: Int, regions: [Region]) {
-  require counts.size == regions.size, 0 <= at < counts.size, counts[at] < Int.max_value()
-  claim points_of(counts.with_item_at(at, counts[at] + 1), regions)
-    == points_of(counts, regions) + regions[at].points
-}
-
 // It's an addition in this region, or a reduction there within the range.
 spec fn is_bid_in(bid: Bid, name: Str, range: PriceRange) -> Bool {
   match bid {

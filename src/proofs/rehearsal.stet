@@ -1,4 +1,5 @@
-// Why play comes to an end, and why a round keeps a bidder within its plan.
+// Why play comes to an end, why a round keeps a bidder within its plan, and what one more block
+// would cost.
 part of rehearsal
 
 spec fn distance_to_overflow(ranges: [PriceRange]) -> Int {
@@ -53,11 +54,7 @@ proof fn stays_covered(
   )
 }
 
-proof fn one_more_adds_up(held: [Count], at: Int, regions: [Region], prices: [Price]) {
-  spec more = held.with_item_at(at, held[at] + 1)
-
-  require held.size == regions.size == prices.size, 0 <= at < held.size, held[at] < Int.max_value()
-
-  claim points_of(more, regions) == points_of(held, regions) + regions[at].points
-  claim cost_of(more, prices) == cost_of(held, prices) + prices[at]
+proof fn cost_of_one_more(held: [Count], at: Int, prices: [Price]) {
+  require held.size == prices.size, 0 <= at < held.size, held[at] < Int.max_value()
+  claim cost_of(held.with_item_at(at, held[at] + 1), prices) == cost_of(held, prices) + prices[at]
 }
