@@ -6,7 +6,7 @@ part scores, wanted, specs/rehearsal, proofs/rehearsal
 import ./auction { Auction, RoundBids, RoundError, RoundReport, cost, cost_of }
 import ./bids { change_asked }
 import ./book { held_in, holding_limit, is_cap_full, is_under, one_more_block, points_of }
-import ./orders { PriceRange, current_prices_of }
+import ./orders { PriceRange, current_prices, current_prices_of }
 import ./planner { could_follow, is_safe_for, net_asked, plan_bids }
 import ./plans { CheckedPlan, PlanError, Plans, are_plans_for, are_valid_plans, check_plans }
 import ./rules { Count, Price, Region, Rules, RulesError }

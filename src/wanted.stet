@@ -16,14 +16,17 @@ pub fn Rehearsal.wanted_but_unsold(self) -> List<WantedBlock>? {
     every row in rows { @has_figures_of(row) }
   }
 
-  outcome = try @auction.outcome()
+  if not @auction.is_closed { return none }
+
+  prices = current_prices(@auction.ranges)
   var rows = List<WantedBlock>()
   for bidder, account in @auction.book.accounts {
     invariant places_in(rows) == @wanted_places(bidder)
     invariant every row in rows { @has_figures_of(row) }
 
-    payment = cost(account.held, outcome.prices)
-    for region in 0..outcome.prices.size {
+    if @plans[bidder] is none { continue }
+    payment = cost(account.held, prices)
+    for region in 0..prices.size {
       invariant places_in(rows) == @wanted_places(bidder) + @places_wanted_by(bidder, region)
       invariant every row in rows { @has_figures_of(row) }
 
