@@ -19,7 +19,9 @@ internal fn current_prices(ranges: [PriceRange]) -> List<Price> {
 }
 
 // The same, for claims.
-pub spec fn current_prices_of(ranges: [PriceRange]) -> [Price] { ranges.map(range => range.start) }
+internal spec fn current_prices_of(ranges: [PriceRange]) -> [Price] {
+  ranges.map(range => range.start)
+}
 
 // A bid that has been checked, and what has become of it.
 pub data Order {
@@ -221,7 +223,10 @@ internal fn process(edit book: Book, edit orders: List<Order>) {
       book.demand[at] >= min((old book.demand)[at], region.supply)
     }
 
+    // Nor does a later step undo that for a region that a block has left.
     invariant every order in orders { order.leaves_none_unsold(book) }
+
+    // The book has changed by just what's been accepted so far.
     invariant every bidder, account in book.accounts {
       every at, held in account.held {
         held == (old book.accounts)[bidder].held[at] + net_change(orders, bidder, at)
@@ -229,10 +234,12 @@ internal fn process(edit book: Book, edit orders: List<Order>) {
     }
 
     // Nothing but demand ever stops a switch, so no later order can slip past it.
-    invariant orders_have_room(orders, book)
-    invariant has_no_overtaking(orders)
+    invariant orders_have_room(orders, book) and has_no_overtaking(orders)
+
+    // Obstacles are only named once nothing more can move.
     invariant every order in orders { order.obstacle is none }
 
+    // The queue knows which orders can move, so none is tried in vain or forgotten.
     invariant queue.order_count == orders.size and queue.is_current(book)
     invariant every at, order in orders { order.is_accounted_for(at, queue, book) }
     invariant take_turn.calls.size + blocks_left(orders)

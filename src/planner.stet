@@ -45,7 +45,10 @@ internal fn plan_bids(
       )
     }
 
+    // The bids so far are all in the regions that are done.
     invariant every bid in bids { is_offered(bid, rules.regions[..at], ranges) }
+
+    // In each of those, they lead from what's held to what was chosen.
     invariant every done in 0..at {
       leads_to(bids, rules.regions[done].name, account.held[done], chosen[done])
     }
