@@ -32,6 +32,7 @@ internal fn plan_bids(
   chosen = choose_blocks(plan, account, rules, ranges, edit risk)
   spec chosen_risk = risk
   for at, region in rules.regions {
+    // In the regions that are done, the risk covers whatever the bids could leave it owing.
     invariant risk.has_grown_from(chosen_risk, plan)
     invariant every done in 0..at {
       stays_within(
