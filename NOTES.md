@@ -30,8 +30,8 @@
 - Names are compared exactly. They can't be blank, or repeat among the regions or the bidders.
 - Rules are refused if their points, or the opening prices of all blocks, total more than 2^63 - 1.
 - Every file is read before anything is refused. Too large a supply is then given as the reason
-  before any other, and the rules are checked before the plans. Of several bad plans, the first in
-  the file is named.
+  before any other, with the first such region's name. The rules are checked before the plans, and
+  the message names the bidder of the first bad plan in the file.
 
 ### Refused rounds
 - A round is refused as a whole if it names an unknown bidder, if any bidder's bids are invalid, or
